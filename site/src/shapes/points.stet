@@ -1,0 +1,25 @@
+pub data Point { x: F64, y: F64 }
+
+pub fn Point.new(x: F64, y: F64) -> Point { Point { x, y } }
+
+pub fn Point.plus(self, other: Point) -> Point { Point(@x + other.x, @y + other.y) }
+
+pub fn Point.times(self, factor: F64) -> Point { Point(@x * factor, @y * factor) }
+
+pub fn Point.dot(self, other: Point) -> F64 { @x * other.x + @y * other.y }
+
+pub fn Point.distance(self, other: Point) -> F64 { (@x - other.x).hypot(@y - other.y) }
+
+// The point that's this share of the way to the other.
+pub fn Point.toward(self, other: Point, share: F64) -> Point {
+  Point(@x + (other.x - @x) * share, @y + (other.y - @y) * share)
+}
+
+// As SVG writes it.
+pub fn Point.text(self) -> Text { "{@x.to_fixed(2)},{@y.to_fixed(2)}" }
+
+pub fn closed_path(corners: [Point]) -> Text {
+  "M{corners.map(corner => corner.text()).join(" ")}Z"
+}
+
+expect closed_path([Point(0.0, 1.0), Point(2.5, -3.0)]) == "M0.00,1.00 2.50,-3.00Z"
