@@ -1,0 +1,107 @@
+// The garden as it stands in one year, and what the tortoise finds to eat in it.
+import json { Json }
+import ./forage { Food, Goodness, choose }
+import ./paths { Crossing, Leg, end_of, is_walk, legs_of, length_of, safe_paths }
+import ./plants { Bed, Plant, goodness }
+import ./shelters { Shelter }
+import ./weather { Season, Sky, Weather, warm_hours }
+
+pub type Chore = plant(Bed, Plant) | build(Crossing) | move_to(Shelter)
+pub Chore is Json
+
+// The years that are left include this one.
+pub data Crop { plant: Plant, years_left: Int }
+
+pub data Garden {
+  crops: Map<Bed, Crop> = Map(),
+  crossings: Map<Crossing, Int> = Map(),  // The years that each has left.
+  shelter: Shelter = :leaves,
+}
+
+pub fn Garden.as_found() -> Garden { Garden {}.after([:plant(:doorstep, :dandelions)]) }
+
+pub fn Garden.after(self, chores: [Chore]) -> Garden {
+  var garden = copy self
+  for chore in chores {
+    match chore {
+      :plant(bed, plant) => garden.crops[bed] = Crop { plant, years_left: plant.lasts }
+      :build(crossing) => garden.crossings[crossing] = crossing.lasts
+      :move_to(shelter) => garden.shelter = shelter
+    }
+  }
+
+  garden
+}
+
+// What's left by the next spring.
+pub fn Garden.aged(self, weather: Weather) -> Garden {
+  var next = Garden { shelter: @shelter }
+  for bed, crop in @crops {
+    if crop.years_left > 1 {
+      next.crops[bed] = Crop { ..crop, years_left: crop.years_left - 1 }
+    }
+  }
+
+  for crossing, years_left in @crossings {
+    is_swept_away = crossing.is_over_water and weather.floods()
+    if years_left > 1 and not is_swept_away { next.crossings[crossing] = years_left - 1 }
+  }
+
+  next
+}
+
+pub fn Garden.open_legs(self) -> List<Leg> { legs_of(safe_paths(@crossings.keys())) }
+
+// One day stands for each season.
+pub data Day { season: Season, sky: Sky, age: Int }
+
+table yards_an_hour(age: Int) -> Int {
+  0..=4   => 4
+  5..=11  => 5
+  12..=84 => 6
+  else    => 5
+}
+
+// How many yards the tortoise can walk before the day cools.
+pub fn Day.range(self) -> Int { warm_hours(@season, @sky) * yards_an_hour(@age) }
+
+pub fn Garden.goodness_of(self, bed: Bed, day: Day) -> Goodness {
+  crop = @crops.get(bed) else return 0
+  goodness(crop.plant, bed, day.season, day.sky)
+}
+
+pub data Meal is Json { bed: Bed, plant: Plant, goodness: Goodness, yards: Int }
+
+// This is none if nothing worth eating is in reach, and the tortoise makes do with the lawn.
+pub fn Garden.meal(self, day: Day) -> Meal? {
+  claim if result is some(meal) {
+    meal.yards <= day.range()
+      and meal.goodness == @goodness_of(meal.bed, day)
+      and any walk: List<Leg> {
+        is_walk(@open_legs(), walk)
+          and end_of(walk) == meal.bed.place
+          and length_of(walk) == meal.yards
+      }
+  }
+
+  claim every bed: Bed {
+    every walk: List<Leg> {
+      if is_walk(@open_legs(), walk)
+          and end_of(walk) == bed.place
+          and length_of(walk) <= day.range() {
+        @goodness_of(bed, day) <= (result?.goodness else 0)
+      }
+    }
+  }
+
+  choice = try choose(@foods(day), @open_legs(), day.range())
+  bed = Bed.all.first_where(it => it.place == choice.food.place) else panic("food grows in a bed")
+  crop = @crops.get(bed) else panic("a bare bed has no food")
+  Meal { bed, plant: crop.plant, goodness: choice.food.goodness, yards: choice.route.yards }
+}
+
+fn Garden.foods(self, day: Day) -> List<Food> {
+  Bed.all
+    .map(bed => Food { place: bed.place, goodness: @goodness_of(bed, day) })
+    .filter(food => food.goodness > 0)
+}

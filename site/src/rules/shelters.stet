@@ -1,0 +1,28 @@
+import ./weather { Winter }
+
+pub table Shelter | label: Str {
+  leaves          | "leaf pile"
+  shed            | "potting shed"
+  cellar          | "apple cellar"
+}
+
+// A tortoise that sleeps badly burns up the year's food, and keeps fewer quarters of it as horn.
+pub table Sleep | quarters_kept: Int {
+  soundly       | 4
+  fitfully      | 3
+  badly         | 2
+}
+
+pub table sleep_in(shelter: Shelter, winter: Winter) -> Sleep {
+  :leaves | :mild => :soundly
+  :leaves | _     => :badly
+  :shed   | :wet  => :soundly
+  :shed   | _     => :fitfully
+  :cellar | :hard => :soundly
+  :cellar | :wet  => :fitfully
+  :cellar | :mild => :badly
+}
+
+claim every winter: Winter {
+  any shelter: Shelter { sleep_in(shelter, winter) == :soundly }
+}
