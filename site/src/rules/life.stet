@@ -1,0 +1,153 @@
+// A tortoise's whole life: the years that it has lived, and the plan for the next.
+import json { Json }
+import ./garden { Chore, Day, Garden }
+import ./growth { Growth, hatchling }
+import ./keepers { Keeper, keeper_in }
+import ./plates { Site, reach }
+import ./shelters { sleep_in }
+import ./weather { Season, Weather, first_year, weather_in }
+import ./year { Meals, Year, band_from, steepness_of }
+
+pub const century = 100
+
+pub type Life {
+  pub readonly name: Text,
+  pub readonly seed: Int,
+  pub readonly years: List<Year> = [],
+  pub readonly plan: List<Chore> = [],
+}
+  claim @years.size <= century
+  claim every age, year in @years { year.date == first_year + age }
+  // Later care never rewrites a year.
+  claim every method {
+    @years.size >= old @years.size and @years[..old @years.size] == old @years
+  }
+
+pub Life is Json
+
+pub fn Life.new(name: Str, seed: Int) -> Life { Life { name, seed } }
+
+pub fn Life.age(self) -> Int { @years.size }
+
+pub fn Life.is_complete(self) -> Bool { @age() == century }
+
+pub fn Life.date(self) -> Int { first_year + @age() }
+
+pub fn Life.keeper(self) -> Keeper { keeper_in(@date()) }
+
+pub fn Life.weather(self) -> Weather { weather_in(@date(), @seed) }
+
+pub fn Life.day(self, season: Season) -> Day {
+  Day { season, sky: @weather().sky(season), age: @age() }
+}
+
+// The garden as the past years have left it, before any of this year's plan.
+pub fn Life.inherited_garden(self) -> Garden {
+  var garden = Garden.as_found()
+  for year in @years { garden = garden.after(year.chores).aged(year.weather) }
+  garden
+}
+
+pub fn Life.garden(self) -> Garden { @inherited_garden().after(@plan) }
+
+fn cost_of(chores: [Chore], keeper: Keeper) -> Int { chores.sum(chore => keeper.cost(chore)) }
+
+pub fn Life.afternoons_left(self) -> Int { @keeper().afternoons - cost_of(@plan, @keeper()) }
+
+// A bed holds one crop and the tortoise sleeps in one place, so a new choice replaces the old.
+fn clashes(a: Chore, b: Chore) -> Bool {
+  match (a, b) {
+    (:plant(bed, _), :plant(other, _)) => bed == other
+    (:move_to(_), :move_to(_)) => true
+    else => a == b
+  }
+}
+
+fn Life.plan_with(self, chore: Chore) -> List<Chore> {
+  @plan.filter(other => not clashes(chore, other)) + [chore]
+}
+
+pub fn Life.has_time_for(self, chore: Chore) -> Bool {
+  not @is_complete() and cost_of(@plan_with(chore), @keeper()) <= @keeper().afternoons
+}
+
+// Returns false if the keeper hasn't the time.
+pub fn Life.add_chore(edit self, chore: Chore) -> Bool {
+  claim result == old @has_time_for(chore)
+  claim if result {
+    @plan.has(chore) and @afternoons_left() >= 0
+  } else {
+    identical(self, old self)
+  }
+
+  claim @years == old @years
+
+  if not @has_time_for(chore) { return false }
+  @plan = @plan_with(chore)
+  true
+}
+
+// Takes this chore off the plan, or the one that it would replace.
+pub fn Life.drop_chore(edit self, chore: Chore) {
+  claim @years == old @years
+
+  @plan.retain(other => not clashes(chore, other))
+}
+
+// How this year would go in the given garden.
+pub fn Life.year_in(self, garden: Garden) -> Year {
+  meals = Meals {
+    spring: garden.meal(@day(:spring)),
+    summer: garden.meal(@day(:summer)),
+    autumn: garden.meal(@day(:autumn)),
+  }
+
+  weather = @weather()
+  Year {
+    date: @date(),
+    keeper: @keeper(),
+    chores: @plan,
+    weather,
+    meals,
+    shelter: garden.shelter,
+    band: band_from(meals, sleep_in(garden.shelter, weather.winter)),
+    steepness: steepness_of(meals, @years.last()?.meals),
+  }
+}
+
+pub fn Life.outlook(self) -> Year { @year_in(@garden()) }
+
+pub fn Life.live_year(edit self) {
+  claim @years == if old @is_complete() { old @years } else { old @years + [old @outlook()] }
+
+  if @is_complete() { return }
+  @years.push(@outlook())
+  @plan = []
+}
+
+// The shell's size at hatching, and then after each year. Ring n of every plate is drawn from the
+// nth of these alone.
+pub fn ring_sizes(years: [Year]) -> List<Growth> {
+  claim result.size == years.size + 1 and result[0] == hatchling
+  claim every age, year in years { result[age + 1] == result[age].plus(year.band) }
+
+  var sizes: List<Growth> = [hatchling]
+  for age, year in years { sizes.push(sizes[age].plus(year.band)) }
+  sizes
+}
+
+pub proof fn each_year_widens_every_plate(years: [Year], age: Int, plate: Site, other: Site) {
+  require 0 <= age < years.size and plate != other
+
+  spec sizes = ring_sizes(years)
+  claim reach(sizes[age + 1], plate, other) > reach(sizes[age], plate, other)
+
+  plates.a_band_widens_every_edge(sizes[age], years[age].band, plate, other)
+}
+
+pub proof fn later_years_leave_a_ring_alone(early: [Year], all: [Year], ring: Int) {
+  require 0 <= ring <= early.size <= all.size and all[..early.size] == early
+  claim ring_sizes(all)[ring] == ring_sizes(early)[ring]
+
+  if ring > 0 { later_years_leave_a_ring_alone(early, all, ring - 1) }
+}

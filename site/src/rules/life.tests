@@ -1,0 +1,51 @@
+test "a first year on the doorstep's dandelions" {
+  var life = Life("Tansy", 1)
+  life.live_year()
+  year = life.years[0]
+  expect (year.date, year.keeper) == (1927, Keeper.edith)
+  expect Season.all.map(season => year.meals.goodness(season)) == [5, 2, 3]
+  expect year.band == Growth { front: 22, flank: 10, back: 14 } and year.steepness == 0
+}
+
+test "the wrong shelter costs half of the year's food" {
+  var life = Life("Tansy", 1)
+  expect life.add_chore(:move_to(:cellar))
+  expect life.outlook().band == Growth { front: 12, flank: 6, back: 8 }
+}
+
+test "one rich season between two bare ones makes a steep band" {
+  var life = Life("Tansy", 1)
+  expect life.add_chore(:plant(:doorstep, :strawberries))
+  meals = life.outlook().meals
+  expect life.outlook().steepness == 4
+  expect steepness_of(meals, meals) == 4
+  expect steepness_of(meals, Meals {}) == 7
+}
+
+test "a keeper has only so many afternoons, but can always change their mind" {
+  var life = Life("Tansy", 1)
+  expect life.add_chore(:build(:ramp)) and life.add_chore(:plant(:rockery, :sedum))
+  expect not life.add_chore(:plant(:sundial, :mallow))
+  expect life.add_chore(:plant(:rockery, :mallow)) and life.add_chore(:build(:ramp))
+  expect life.plan == [:plant(:rockery, :mallow), :build(:ramp)]
+  life.drop_chore(:build(:ramp))
+  expect life.afternoons_left() == 2
+}
+
+test "a tortoise that's left alone still has a hundred bands, and no more" {
+  var life = Life("Tansy", 1)
+  for _ in 0..105 { life.live_year() }
+  expect life.years.size == 100 and life.years[99].date == 2026
+  expect life.years[99].band == Growth { front: 2, flank: 2, back: 2 }
+  expect not life.add_chore(:build(:ramp))
+}
+
+test "a life reads back as it was saved" (seed: Int, plans: List<List<Chore>>) {
+  var life = Life("Tansy", seed)
+  for plan in plans {
+    life.live_year()
+    for chore in plan { _ = life.add_chore(chore) }
+  }
+
+  expect json.try_decode<Life>(json.encode(life)) == life
+}
