@@ -63,6 +63,8 @@ fn clashes(a: Chore, b: Chore) -> Bool {
   }
 }
 
+pub fn Life.has_decided(self, chore: Chore) -> Bool { @plan.any(other => clashes(chore, other)) }
+
 fn Life.plan_with(self, chore: Chore) -> List<Chore> {
   @plan.filter(other => not clashes(chore, other)) + [chore]
 }
