@@ -13,7 +13,7 @@ const dome_sites = mirrored([(70, 0), (35, 0), (0, 0), (-35, 0), (-70, 0)])
 const rim_sites = oval(102.0, 60.0)
 
 // These have no plates. They lie just outside the shell, and give the rim its outer edges.
-const air_sites = oval(117.0, 72.0)
+const air_sites = oval(113.0, 71.0)
 
 pub const plate_sites = dome_sites + rim_sites
 const all_sites = plate_sites + air_sites
