@@ -20,7 +20,11 @@ body { background: var(--cloth); color: var(--ink) }
 
 /* The tortoise, wherever it's drawn. */
 .tortoise { display: block; width: 100% }
-.ring { stroke: #2a140599; stroke-width: 0.045; cursor: pointer }
+.ring { stroke: #2a140599; stroke-width: 0.045; stroke-linejoin: round; cursor: pointer }
+.ring:first-child { stroke: #24130a; stroke-width: 1.6; vector-effect: non-scaling-stroke }
+.ring.lit { fill: #f0ffff; stroke: #f0ffff; stroke-width: 2; vector-effect: non-scaling-stroke }
+.figurine { pointer-events: none }
+.figurine .ring:first-child { stroke-width: 0.7 }
 .seam, .marked { pointer-events: none; stroke-linejoin: round; vector-effect: non-scaling-stroke }
 .seam { stroke: #24130a; stroke-width: 1.2 }
 .marked { fill: #f0ffff99; fill-rule: evenodd; stroke: #f0ffff; stroke-width: 0.8 }
@@ -28,3 +32,5 @@ body { background: var(--cloth); color: var(--ink) }
 .skin .crease { fill: none; stroke: #6f673b }
 .skin .claws { stroke: #efe2bb; stroke-width: 2.4 }
 .skin .eye { fill: #1d150c; stroke: none }
+.skin .far { fill: #7f7748 }
+.figurine .skin { stroke-width: 1.8 }

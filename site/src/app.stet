@@ -1,4 +1,5 @@
 import ./art/from_above { FromAbove }
+import ./art/from_side { FromSide }
 import ./rules/habits { century_by_habit }
 
 const elder = century_by_habit("Tansy", 2)
@@ -8,6 +9,13 @@ view Page() {
 
   <main class="light">
     <FromAbove
+      years={elder.years}
+      coloring={:horn}
+      marked={@marked}
+      on.point={@marked = value}
+      on.touch={@marked = value}
+    />
+    <FromSide
       years={elder.years}
       coloring={:horn}
       marked={@marked}

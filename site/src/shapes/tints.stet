@@ -10,7 +10,7 @@ pub table Coloring | label: Str {
   keepers          | "Keepers"
 }
 
-const hatchling_tint = Tint { hue: 27, saturation: 52, lightness: 33 }
+const hatchling_tint = Tint { hue: 28, saturation: 56, lightness: 42 }
 
 pub table hue_of(keeper: Keeper) -> Int {
   :edith   => 275
@@ -36,7 +36,7 @@ pub fn tint_of(year: Year, coloring: Coloring) -> Tint {
     :horn => Tint {
       hue: 24 + year.band.total() / 7 + Season.all.sum(it => hue_shift(year.weather.sky(it))),
       saturation: 70 - 14 * Season.all.count(it => year.weather.sky(it) == :cold),
-      lightness: 14 + year.band.total() * (year.band.total() + 90) / 480,
+      lightness: 18 + year.band.total() * (year.band.total() + 90) / 540,
     }
     :keepers => Tint {
       hue: hue_of(year.keeper),
