@@ -99,3 +99,7 @@ pub fn extent(size: Growth) -> Extent {
 
   found
 }
+
+// A band's usual width. Averaged all round, the top plate gains three times the band's horn for
+// each step between its site and a neighbor's, and those are about 35 steps away.
+pub fn band_width(band: Growth) -> F64 { F64(3 * band.total() * 35) / units_per_mm }
