@@ -18,6 +18,13 @@
 
 body { background: var(--cloth); color: var(--ink) }
 
+/* The page is an open book, with the garden on the left and the shell on the right. */
+.book { display: grid; grid-template-columns: minmax(0, 1fr); min-height: 100dvh; background: var(--paper); color: var(--ink) }
+
+@media (min-width: 1000px) {
+  .book { grid-template-columns: minmax(0, 1.08fr) minmax(0, 1fr) }
+}
+
 /* The tortoise, wherever it's drawn. */
 .tortoise { display: block; width: 100% }
 .ring { stroke: #2a140599; stroke-width: 0.045; stroke-linejoin: round; cursor: pointer }

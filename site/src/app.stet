@@ -1,26 +1,11 @@
-import ./art/from_above { FromAbove }
-import ./art/from_side { FromSide }
 import ./rules/habits { century_by_habit }
+import ./views/reader { Reader }
 
-const elder = century_by_habit("Tansy", 2)
+const elder = century_by_habit("Old Mab", 2)
 
 view Page() {
-  var marked: Int? = none
-
-  <main class="light">
-    <FromAbove
-      years={elder.years}
-      coloring={:horn}
-      marked={@marked}
-      on.point={@marked = value}
-      on.touch={@marked = value}
-    />
-    <FromSide
-      years={elder.years}
-      coloring={:horn}
-      marked={@marked}
-      on.point={@marked = value}
-      on.touch={@marked = value}
-    />
+  <main class="book light">
+    <h1>"Written on the Shell"</h1>
+    <Reader name={elder.name} years={elder.years}/>
   </main>
 }

@@ -25,8 +25,8 @@ pub table hue_of(keeper: Keeper) -> Int {
 
 table hue_shift(sky: Sky) -> Int {
   :fair => 0
-  :dry  => -7
-  :wet  => 7
+  :dry  => -4
+  :wet  => 4
   :cold => 2
 }
 

@@ -1,0 +1,73 @@
+import icons { Icon }
+import ../rules/keepers { Keeper }
+import ../rules/year { Year }
+import ../shapes/strip { heart_width, horn_from, ring_at, ring_widths, strip_width }
+import ../shapes/tints { Coloring, hue_of, ring_tints }
+
+pub view RingStrip(years: List<Year>, coloring: Coloring, ring: Int, on.touch: Int) {
+  var is_dragging = false
+
+  fn step(change: Int) { on.touch((ring + change).clamp(0, years.size)) }
+
+  <div class="ring-strip">
+    <button class="ghost icon" aria-label="Earlier ring" on.click={step(-1)}>
+      <Icon name={icons.chevron_left}/>
+    </button>
+    <div
+      class="slice"
+      role="slider"
+      tabindex="0"
+      aria-label="Ring"
+      aria-valuemin="0"
+      aria-valuemax={years.size}
+      aria-valuenow={ring}
+      aria-valuetext={
+        if years.get(ring - 1) is some(it) {
+          "{it.date}, {it.keeper.full_name()}"
+        } else {
+          "The egg"
+        }
+      }
+      on.keydown.left.prevent={step(-1)}
+      on.keydown.right.prevent={step(1)}
+      on.pointerdown={
+        @is_dragging = event.button == 0
+        on.touch(ring_at(years, event.x / event.width))
+      }
+      on.pointermove={if @is_dragging { on.touch(ring_at(years, event.x / event.width)) }}
+      on.pointerup={@is_dragging = false}
+      on.pointercancel={@is_dragging = false}
+    >
+      <Slice years={years} coloring={coloring} ring={ring}/>
+    </div>
+    <button class="ghost icon" aria-label="Later ring" on.click={step(1)}>
+      <Icon name={icons.chevron_right}/>
+    </button>
+  </div>
+}
+
+view Slice(years: List<Year>, coloring: Coloring, ring: Int) {
+  live tints = ring_tints(years, coloring)
+  live percent_each = 100.0 / F64(strip_width(years))
+
+  <div class="bands">
+    for i, width in ring_widths(years) key i {
+      tint = @tints[i]
+      <span
+        class.current={i == ring}
+        style.width="{F64(width) * @percent_each}%"
+        style.background-color="hsl({tint.hue} {tint.saturation}% {tint.lightness}%)"
+      ></span>
+    }
+  </div>
+  <div class="reigns">
+    <div style.width="{F64(heart_width) * @percent_each}%"></div>
+    for keeper in Keeper.all {
+      percent = F64(horn_from(keeper, years)) * @percent_each
+      if percent == 0.0 { continue }
+      <span style.width="{percent}%" style.color="hsl({hue_of(keeper)} 65% 78%)">
+        if percent > 6.0 { {keeper.first_name} } else { {keeper.first_name.first_bytes(1)} }
+      </span>
+    }
+  </div>
+}
