@@ -25,6 +25,15 @@ body { background: var(--cloth); color: var(--ink) }
   .book { grid-template-columns: minmax(0, 1.08fr) minmax(0, 1fr) }
 }
 
+.left-page { display: flex; flex-direction: column; padding: 0.4rem clamp(0.75rem, 2vw, 2rem) 1rem }
+.running-head { display: flex; align-items: center; gap: 0.25rem; color: var(--faded) }
+.running-head h1 { margin: 0 auto 0 0; font-size: 1rem; font-style: italic; font-weight: 400; letter-spacing: 0.02em }
+.cameo { flex: none; width: var(--cameo-size, 3.5rem); height: auto; border: 2px solid #b79a5c; border-radius: 50% }
+
+@media (prefers-reduced-motion: reduce) {
+  .book * { animation: none !important; transition: none !important }
+}
+
 /* The tortoise, wherever it's drawn. */
 .tortoise { display: block; width: 100% }
 .ring { stroke: #2a140599; stroke-width: 0.045; stroke-linejoin: round; cursor: pointer }

@@ -1,7 +1,44 @@
 import test_tabs { css, open_tab }
+import ./helpers { open_with, untended_until }
 
-test "a century-old shell has a hundred bands on each plate, round the one it hatched with"
-    with test_tabs {
+with test_tabs
+
+test "a century-old shell has a hundred bands on each plate, round the one it hatched with" {
   tab = open_tab("/")
   expect tab.count(css(".plate")) == 35 and tab.count(css(".plate .ring")) == 35 * 101
+}
+
+test "an egg needs a name, and hatches with no bands" {
+  tab = open_tab("/")
+  tab.type("Her name", "  ")
+  expect tab.is_disabled("Hatch the egg")
+  tab.type("Her name", " Pebble ")
+  tab.click("Hatch the egg")
+  expect tab.texts(css(".caption"))
+    == ["Pebble, with 0 rings: 2.8 cm long, well balanced and smooth"]
+  expect tab.count(css(".plate .ring")) == 35
+}
+
+test "a year goes as the almanac said, and is still there after a reload" {
+  tab = open_with(untended_until(1927))
+  expect tab.texts(css(".season small"))[..2] == ["She can walk 28 yards", "She can walk 32 yards"]
+  expect tab.texts(css(".gauge")) == ["5/10", "2/10", "3/10", "100%"]
+  expect tab.texts(css(".promise")) == ["A narrow band of 0.22 mm, lying flat"]
+  tab.click("Live 1927")
+  tab.reload()
+  expect tab.is_visible("Year 2 of 100") and tab.count(css(".plate .ring")) == 35 * 2
+  expect tab.texts(css(".deeds"))
+    == ["Edith left the garden to itself. A narrow band of 0.22 mm, lying flat."]
+  expect tab.texts(css(".memory li"))[2..]
+    == ["fair autumn: Dandelions by the doorstep", "mild winter: Slept soundly in the leaf pile"]
+}
+
+test "a ring is drawn just the same, sixty years on" {
+  ring = css(".plate:nth-child({each(1, 7, 20)}) [data-ring='5']")
+  young = open_with(untended_until(1932))
+  as_grown = (young.attribute(ring, "d"), young.attribute(ring, "fill"))
+  young.close()
+  aged = open_with(untended_until(1992))
+  expect as_grown.0 is not none
+    and (aged.attribute(ring, "d"), aged.attribute(ring, "fill")) == as_grown
 }

@@ -1,0 +1,20 @@
+// The page's state: the tortoise that's being kept, and the ways to change it.
+import json { Json }
+import storage
+import ./rules/life { Life }
+
+data Saved is Json { life: Life? = none }
+
+live saved = storage.slot("tortoise", Saved {})
+pub live life = @saved.value.life
+
+pub fn hatch(name: Str) {
+  hatchling = Life(name, Random.below(1_000_000))
+  @saved.change(it => if it.life is none { it.life = hatchling })
+}
+
+// The date is the one that was on the screen, so a year that another tab has lived isn't followed
+// by one that nobody planned.
+pub fn live_year(date: Int) {
+  @saved.change(it => if edit it.life is some(life) and life.date() == date { life.live_year() })
+}

@@ -1,0 +1,35 @@
+.almanac { display: grid; grid-template-columns: repeat(4, minmax(0, 1fr)); gap: 0.5rem }
+
+.season {
+  display: grid;
+  grid-template: auto auto 1fr auto / minmax(0, 1fr);
+  align-items: start;
+  gap: 0.15rem;
+  padding: 0.5rem 0.6rem;
+  border: 1px solid var(--rule);
+  border-top: 4px solid var(--season);
+  border-radius: 8px;
+  background: var(--leaf);
+  line-height: 1.2;
+  text-align: start;
+  white-space: normal;
+}
+
+.season:hover { background: #fff }
+.season[aria-current="true"] { box-shadow: 0 0 0 2px var(--season) }
+.spring { --season: #7fae55 }
+.summer { --season: #e0b23c }
+.autumn { --season: #c46f35 }
+.winter { --season: #7b9dba }
+strong { display: flex; align-items: center; gap: 0.35rem; text-transform: capitalize }
+small { color: var(--faded); font-size: 0.8rem }
+small b { color: #a53a22 }
+.outcome { min-height: 2.4em; font-size: 0.92rem }
+.gauge { display: flex; align-items: center; gap: 0.4rem; font-size: 0.8rem }
+.track { flex: 1; height: 6px; border-radius: 3px; background: #e9dfc6 }
+.track span { display: block; height: 100%; border-radius: 3px; background: #5b8f45; transition: width 0.3s }
+.poor .track span { background: #c9763a }
+
+@media (max-width: 560px) {
+  .almanac { grid-template-columns: 1fr 1fr }
+}

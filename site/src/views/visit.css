@@ -1,0 +1,19 @@
+/* The garden is kept small enough that the year's button is on the screen with it. */
+.visit { display: grid; gap: 0.7rem; width: min(100%, max(34rem, (100dvh - 20.5rem) * 1.6)); margin: auto }
+header, footer { display: flex; align-items: center; gap: 0.5rem 0.7rem }
+footer { flex-wrap: wrap; justify-content: end }
+hgroup { display: flex; flex-flow: row wrap; align-items: baseline; gap: 0 0.7rem }
+hgroup p { color: var(--faded); font-style: italic; white-space: nowrap }
+h2 { margin: 0; font-size: 2.75rem; font-weight: 400; line-height: 1 }
+p { margin: 0; line-height: 1.3 }
+.keeper { margin-left: auto; text-align: end }
+.afternoons { display: flex; align-items: center; justify-content: end; gap: 0.3rem; white-space: nowrap }
+.afternoons span { width: 0.85rem; height: 0.85rem; border: 1.5px solid #b9851f; border-radius: 50%; background: #f4c445 }
+.afternoons .spent { background: none; opacity: 0.5 }
+.promise { display: flex; flex: 1 1 11rem; align-items: center; gap: 0.5rem; min-height: 2.6rem; font-style: italic }
+.swatch { flex: none; height: 2rem; outline: 1px solid #2a140599; transition: width 0.3s }
+.primary { min-width: 7.5rem }
+
+@media (max-width: 560px) {
+  .promise { flex-basis: 100% }
+}

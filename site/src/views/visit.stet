@@ -1,0 +1,50 @@
+// The left-hand page, where one year is planned and lived.
+import ../art/portraits { Cameo }
+import ../keeping
+import ../rules/life { Life, century }
+import ../shapes/tints { tint_of }
+import ../story/cast { calling }
+import ../story/telling { tell_band }
+import ./almanac { Almanac }
+
+pub view Visit(life: Life) {
+  live outlook = life.outlook()
+  live tint = tint_of(@outlook, :horn)
+
+  <section class="visit" aria-label="This year">
+    <Heading life={life}/>
+    <Almanac life={life} outlook={@outlook}/>
+    <footer>
+      <p class="promise" role="status">
+        <span
+          class="swatch"
+          style.width="{@outlook.band.total() / 3}px"
+          style.background-color="hsl({@tint.hue} {@tint.saturation}% {@tint.lightness}%)"
+        ></span>
+        {tell_band(@outlook)}
+      </p>
+      <button class="primary" on.click={keeping.live_year(life.date())}>
+        "Live {life.date()}"
+      </button>
+    </footer>
+  </section>
+}
+
+view Heading(life: Life) {
+  live keeper = life.keeper()
+
+  <header>
+    <hgroup>
+      <h2>"{life.date()}"</h2>
+      <p>"Year {life.age() + 1} of {century}"</p>
+    </hgroup>
+    <div class="keeper">
+      <p><b>{@keeper.full_name()}</b>", {calling(@keeper)}"</p>
+      <p class="afternoons">
+        for i in 0..@keeper.afternoons { <span class.spent={i >= life.afternoons_left()}></span> }
+        "{life.afternoons_left().with_noun("afternoon", "afternoons")} to spare"
+      </p>
+    </div>
+    <Cameo keeper={@keeper}/>
+  </header>
+}
