@@ -50,3 +50,10 @@ body { background: var(--cloth); color: var(--ink) }
 .skin .eye { fill: #1d150c; stroke: none }
 .skin .far { fill: #7f7748 }
 .figurine .skin { stroke-width: 1.8 }
+.walking .leg { animation: plod 0.18s ease-in-out infinite alternate }
+.walking .offbeat .leg { animation-direction: alternate-reverse }
+
+@keyframes plod {
+  from { rotate: -18deg }
+  to { rotate: 18deg }
+}

@@ -29,7 +29,7 @@ pub view FromSide(
 pub view Figurine(years: List<Year>) {
   live millimeters = extent(ring_sizes(years)[years.size]).length()
 
-  <g class="figurine" transform="scale({0.17 + @millimeters / 1800.0}) translate(0 -32)">
+  <g class="figurine" transform="scale({0.23 + @millimeters / 2400.0}) translate(0 -32)">
     <Profile
       years={years}
       stride={years.size / 7 + 1}

@@ -1,7 +1,9 @@
 // The garden as it stands in one year, and what the tortoise finds to eat in it.
 import json { Json }
 import ./forage { Food, Goodness, choose }
-import ./paths { Crossing, Leg, end_of, is_walk, legs_of, length_of, safe_paths }
+import ./paths {
+  Crossing, Leg, Route, end_of, is_walk, legs_of, length_of, safe_paths, shortest_routes,
+}
 import ./plants { Bed, Plant, goodness }
 import ./shelters { Shelter }
 import ./weather { Season, Sky, Weather, warm_hours }
@@ -52,6 +54,8 @@ pub fn Garden.aged(self, weather: Weather) -> Garden {
 
 pub fn Garden.open_legs(self) -> List<Leg> { legs_of(safe_paths(@crossings.keys())) }
 
+pub fn Garden.route_to(self, bed: Bed) -> Route? { shortest_routes(@open_legs()).get(bed.place) }
+
 // One day stands for each season.
 pub data Day { season: Season, sky: Sky, age: Int }
 
@@ -98,6 +102,12 @@ pub fn Garden.meal(self, day: Day) -> Meal? {
   bed = Bed.all.first_where(it => it.place == choice.food.place) else panic("food grows in a bed")
   crop = @crops.get(bed) else panic("a bare bed has no food")
   Meal { bed, plant: crop.plant, goodness: choice.food.goodness, yards: choice.route.yards }
+}
+
+// The way to that meal.
+pub fn Garden.walk_on(self, day: Day) -> List<Leg> {
+  meal = @meal(day) else return []
+  @route_to(meal.bed)?.legs else panic("a meal is in reach")
 }
 
 fn Garden.foods(self, day: Day) -> List<Food> {

@@ -6,19 +6,24 @@ import ../rules/weather { Season }
 import ../rules/year { Year }
 import ../story/telling { tell_meal }
 
-pub view Almanac(life: Life, outlook: Year) {
+pub view Almanac(life: Life, outlook: Year, shown: Season?, on.show: Season?) {
   <div class="almanac">
     for season in Season.all {
-      <SeasonCard day={life.day(season)} meal={outlook.meals.during(season)}/>
+      <SeasonCard
+        day={life.day(season)}
+        meal={outlook.meals.during(season)}
+        aria-current={shown == season}
+        on.click={on.show(season)}
+      />
     }
-    <WinterCard outlook={outlook}/>
+    <WinterCard outlook={outlook} aria-current={shown is none} on.click={on.show(none)}/>
   </div>
 }
 
-view SeasonCard(day: Day, meal: Meal?) {
+view SeasonCard(day: Day, meal: Meal?, ...button) {
   live goodness = meal?.goodness else 0
 
-  <button class="plain season {day.season.name}">
+  <button class="plain season {day.season.name}" ...>
     <strong><SkyIcon sky={day.sky}/>"{day.sky.name} {day.season.name}"</strong>
     <small>"She can walk {day.range()} yards"</small>
     <span class="outcome">{tell_meal(meal)}</span>
@@ -26,10 +31,10 @@ view SeasonCard(day: Day, meal: Meal?) {
   </button>
 }
 
-view WinterCard(outlook: Year) {
+view WinterCard(outlook: Year, ...button) {
   live sleep = outlook.sleep()
 
-  <button class="plain season winter">
+  <button class="plain season winter" ...>
     <strong>
       <WinterIcon winter={outlook.weather.winter}/>"{outlook.weather.winter.name} winter"
     </strong>

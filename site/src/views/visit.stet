@@ -2,18 +2,23 @@
 import ../art/portraits { Cameo }
 import ../keeping
 import ../rules/life { Life, century }
+import ../rules/weather { Season }
 import ../shapes/tints { tint_of }
 import ../story/cast { calling }
 import ../story/telling { tell_band }
 import ./almanac { Almanac }
+import ./garden_map { GardenMap }
 
 pub view Visit(life: Life) {
+  var season: Season? = :spring
+
   live outlook = life.outlook()
   live tint = tint_of(@outlook, :horn)
 
   <section class="visit" aria-label="This year">
     <Heading life={life}/>
-    <Almanac life={life} outlook={@outlook}/>
+    <GardenMap life={life} season={@season} walked={1.0}/>
+    <Almanac life={life} outlook={@outlook} shown={@season} on.show={@season = value}/>
     <footer>
       <p class="promise" role="status">
         <span
