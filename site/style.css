@@ -37,7 +37,7 @@ body { background: var(--cloth); color: var(--ink) }
 /* The tortoise, wherever it's drawn. */
 .tortoise { display: block; width: 100% }
 .ring { stroke: #2a140599; stroke-width: 0.045; stroke-linejoin: round; cursor: pointer }
-.ring:first-child { stroke: #24130a; stroke-width: 1.6; vector-effect: non-scaling-stroke }
+.ring:first-child { stroke: #24130a; stroke-width: 1.1; vector-effect: non-scaling-stroke }
 .ring.lit { fill: #f0ffff; stroke: #f0ffff; stroke-width: 2; vector-effect: non-scaling-stroke }
 .figurine { pointer-events: none }
 .figurine .ring:first-child { stroke-width: 0.7 }

@@ -15,7 +15,7 @@ test "an egg needs a name, and hatches with no bands" {
   tab.type("Her name", " Pebble ")
   tab.click("Hatch the egg")
   expect tab.texts(css(".caption"))
-    == ["Pebble, with 0 rings: 2.8 cm long, well balanced and smooth"]
+    == ["Pebble, with 0 rings: 1.9 cm long, well balanced and smooth"]
   expect tab.count(css(".plate .ring")) == 35
 }
 

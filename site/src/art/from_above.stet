@@ -21,7 +21,7 @@ pub view FromAbove(
 
   // The frame grows more slowly than the tortoise, so that it's seen to grow but never too small.
   live room = max(@shell.length(), @shell.aside * 2.6)
-  live scale = 780.0 / (@room + 22.0)
+  live scale = 760.0 / (@room + 6.0)
   live middle = (@shell.ahead - @shell.behind) / 2.0
 
   <svg class="tortoise" viewBox="-460 -350 1000 700" role="img" aria-label="The shell from above">

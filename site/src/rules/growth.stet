@@ -4,7 +4,7 @@ pub data Growth { front: Horn, flank: Horn, back: Horn }
 
 pub type Horn = Int where it >= 1
 
-pub const hatchling = Growth { front: 180, flank: 180, back: 180 }
+pub const hatchling = Growth { front: 120, flank: 120, back: 120 }
 
 pub fn Growth.total(self) -> Int { @front + @flank + @back }
 

@@ -10,7 +10,7 @@ pub table Coloring | label: Str {
   keepers          | "Keepers"
 }
 
-const hatchling_tint = Tint { hue: 28, saturation: 56, lightness: 42 }
+const hatchling_tint = Tint { hue: 36, saturation: 58, lightness: 66 }
 
 pub table hue_of(keeper: Keeper) -> Int {
   :edith   => 275
