@@ -1,3 +1,4 @@
+import widgets/toasts
 import ./keeping
 import ./rules/habits { century_by_habit }
 import ./views/cover { Cover }
@@ -19,5 +20,6 @@ view Page() {
       <Cover elder_name={elder.name}/>
       <Reader name={elder.name} years={elder.years}/>
     }
+    <toasts.ToastList/>
   </main>
 }

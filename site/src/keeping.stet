@@ -2,6 +2,7 @@
 import json { Json }
 import storage
 import ./rules/life { Life }
+import ./rules/garden { Chore }
 
 data Saved is Json { life: Life? = none }
 
@@ -17,4 +18,12 @@ pub fn hatch(name: Str) {
 // by one that nobody planned.
 pub fn live_year(date: Int) {
   @saved.change(it => if edit it.life is some(life) and life.date() == date { life.live_year() })
+}
+
+pub fn add_chore(chore: Chore) {
+  @saved.change(it => if edit it.life is some(life) { _ = life.add_chore(chore) })
+}
+
+pub fn drop_chore(chore: Chore) {
+  @saved.change(it => if edit it.life is some(life) { life.drop_chore(chore) })
 }

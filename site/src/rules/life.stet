@@ -42,9 +42,11 @@ pub fn Life.day(self, season: Season) -> Day {
 }
 
 // The garden as the past years have left it, before any of this year's plan.
-pub fn Life.inherited_garden(self) -> Garden {
+pub fn Life.inherited_garden(self) -> Garden { garden_after(@years) }
+
+pub fn garden_after(years: [Year]) -> Garden {
   var garden = Garden.as_found()
-  for year in @years { garden = garden.after(year.chores).aged(year.weather) }
+  for year in years { garden = garden.after(year.chores).aged(year.weather) }
   garden
 }
 

@@ -31,6 +31,14 @@ pub fn tell_meal(meal: Meal?) -> Text {
 
 pub fn tell_sleep(year: Year) -> Text { "Slept {year.sleep().name} in the {year.shelter.label}" }
 
+pub fn name_chore(chore: Chore) -> Text {
+  match chore {
+    :plant(bed, plant) => "{plant.label} {bed.spot}"
+    :build(crossing) => "New {crossing.label}"
+    :move_to(shelter) => "Winter in the {shelter.label}"
+  }
+}
+
 fn tell_chore(chore: Chore) -> Text {
   match chore {
     :plant(bed, plant) => "planted {plant.name} {bed.spot}"

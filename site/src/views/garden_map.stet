@@ -4,15 +4,16 @@ import ../art/scenery { Ground, Landmarks, ShelterPicture }
 import ../art/works { BedPicture, CrossingPicture }
 import ../rules/garden { Day, Garden }
 import ../rules/life { Life }
-import ../rules/paths { Leg, footpaths }
+import ../rules/paths { Crossing, Leg, footpaths }
 import ../rules/plants { Bed }
 import ../rules/shelters { Shelter }
 import ../rules/weather { Season }
 import ../rules/year { Year }
 import ../shapes/map { along_route, door_of, path_between }
+import ./markers { BedMarker, CrossingMarker }
 
 // With no season, it's winter. `walked` is the share of her walk that's behind her.
-pub view GardenMap(life: Life, season: Season?, walked: F64) {
+pub view GardenMap(life: Life, season: Season?, walked: F64, on.choose: Bed) {
   live garden = life.garden()
   live weather = life.weather()
   live day = season.map(it => life.day(it))
@@ -37,6 +38,12 @@ pub view GardenMap(life: Life, season: Season?, walked: F64) {
       }
     </svg>
     <div class="weather"></div>
+    for bed in Bed.all {
+      <BedMarker bed={bed} garden={@garden} day={@day} on.choose={on.choose(bed)}/>
+    }
+    for crossing in Crossing.all {
+      <CrossingMarker crossing={crossing} life={life} years_left={@garden.crossings.get(crossing)}/>
+    }
   </div>
 }
 

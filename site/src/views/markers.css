@@ -1,0 +1,30 @@
+/* A marker covers its part of the picture, and its tag hangs from one edge. */
+.marker { position: absolute; display: flex; justify-content: center; min-height: 0; padding: 0; background: none; translate: -50% -50%; cursor: pointer }
+.bed { align-items: end; width: 13cqw; height: 11.5cqw }
+.works { align-items: start; width: 9cqw; height: 11cqw }
+
+.tag {
+  display: flex;
+  flex: none;
+  align-items: center;
+  gap: 0.35em;
+  padding: 0.15em 0.5em;
+  border-radius: 1em;
+  background: var(--leaf);
+  box-shadow: 0 1px 3px #0005;
+  font-size: clamp(0.65rem, 2.1cqw, 1rem);
+  line-height: 1.25;
+  white-space: nowrap;
+}
+
+.works .tag { background: #5e4028; color: var(--leaf) }
+.works .missing { align-self: center; outline: 1px dashed var(--leaf); outline-offset: -2px }
+.marker:hover .tag, [aria-pressed="true"] .tag { background: #f7d778; color: var(--ink) }
+.marker:disabled { opacity: 0.6 }
+small { color: inherit; font-size: 0.85em; font-style: italic }
+b { margin-right: -0.3em; padding: 0 0.4em; border-radius: 1em; background: #3f6b3a; color: #fff }
+.barred { background: #a53a22; font-weight: 400 }
+
+@container (max-width: 460px) {
+  small { display: none }
+}

@@ -1,0 +1,3 @@
+.plan { display: flex; flex-wrap: wrap; align-items: center; gap: 0.3rem; min-height: 2rem; outline: none }
+button { border-color: #d9b44a; border-radius: 1rem; background: #fae7a8 }
+p { margin: 0; color: var(--faded); font-size: 0.95rem; line-height: 1.05 }
