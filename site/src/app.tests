@@ -1,4 +1,4 @@
-import test_tabs { css, open_tab }
+import test_tabs { css, open_tab, wait }
 import ./helpers { open_with, untended_until }
 
 with test_tabs
@@ -25,6 +25,7 @@ test "a year goes as the almanac said, and is still there after a reload" {
   expect tab.texts(css(".gauge")) == ["5/10", "2/10", "3/10", "100%"]
   expect tab.texts(css(".promise")) == ["A narrow band of 0.22 mm, lying flat"]
   tab.click("Live 1927")
+  wait(10s)
   tab.reload()
   expect tab.is_visible("Year 2 of 100") and tab.count(css(".plate .ring")) == 35 * 2
   expect tab.texts(css(".deeds"))

@@ -1,6 +1,8 @@
 // The page's state: the tortoise that's being kept, and the ways to change it.
 import json { Json }
 import storage
+import ./rules/habits { plan_by_habit }
+import ./rules/keepers { Keeper }
 import ./rules/life { Life }
 import ./rules/garden { Chore }
 
@@ -26,4 +28,17 @@ pub fn add_chore(chore: Chore) {
 
 pub fn drop_chore(chore: Chore) {
   @saved.change(it => if edit it.life is some(life) { life.drop_chore(chore) })
+}
+
+// Lives one year in this keeper's own way. Returns whether they still have the tortoise after it.
+pub fn leave_year_to(keeper: Keeper) -> Bool {
+  @saved.change(it => {
+    if edit it.life is some(life) and life.is_kept_by(keeper) {
+      plan_by_habit(edit life)
+      life.live_year()
+      return life.is_kept_by(keeper)
+    }
+
+    false
+  })
 }

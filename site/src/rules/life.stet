@@ -35,6 +35,8 @@ pub fn Life.date(self) -> Int { first_year + @age() }
 
 pub fn Life.keeper(self) -> Keeper { keeper_in(@date()) }
 
+pub fn Life.is_kept_by(self, keeper: Keeper) -> Bool { @keeper() == keeper and not @is_complete() }
+
 pub fn Life.weather(self) -> Weather { weather_in(@date(), @seed) }
 
 pub fn Life.day(self, season: Season) -> Day {

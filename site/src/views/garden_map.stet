@@ -10,10 +10,10 @@ import ../rules/shelters { Shelter }
 import ../rules/weather { Season }
 import ../rules/year { Year }
 import ../shapes/map { along_route, door_of, path_between }
-import ./markers { BedMarker, CrossingMarker }
+import ./markers { BedMarker, CrossingMarker, ShelterMarker }
 
 // With no season, it's winter. `walked` is the share of her walk that's behind her.
-pub view GardenMap(life: Life, season: Season?, walked: F64, on.choose: Bed) {
+pub view GardenMap(life: Life, season: Season?, walked: F64, on.bed: Bed, on.shelter) {
   live garden = life.garden()
   live weather = life.weather()
   live day = season.map(it => life.day(it))
@@ -39,8 +39,9 @@ pub view GardenMap(life: Life, season: Season?, walked: F64, on.choose: Bed) {
     </svg>
     <div class="weather"></div>
     for bed in Bed.all {
-      <BedMarker bed={bed} garden={@garden} day={@day} on.choose={on.choose(bed)}/>
+      <BedMarker bed={bed} garden={@garden} day={@day} on.choose={on.bed(bed)}/>
     }
+    <ShelterMarker shelter={@garden.shelter} on.choose={on.shelter()}/>
     for crossing in Crossing.all {
       <CrossingMarker crossing={crossing} life={life} years_left={@garden.crossings.get(crossing)}/>
     }

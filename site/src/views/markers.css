@@ -1,6 +1,7 @@
 /* A marker covers its part of the picture, and its tag hangs from one edge. */
 .marker { position: absolute; display: flex; justify-content: center; min-height: 0; padding: 0; background: none; translate: -50% -50%; cursor: pointer }
 .bed { align-items: end; width: 13cqw; height: 11.5cqw }
+.shelter { align-items: end; width: 9cqw; height: 9cqw; translate: -50% -65% }
 .works { align-items: start; width: 9cqw; height: 11cqw }
 
 .tag {
@@ -20,7 +21,6 @@
 .works .tag { background: #5e4028; color: var(--leaf) }
 .works .missing { align-self: center; outline: 1px dashed var(--leaf); outline-offset: -2px }
 .marker:hover .tag, [aria-pressed="true"] .tag { background: #f7d778; color: var(--ink) }
-.marker:disabled { opacity: 0.6 }
 small { color: inherit; font-size: 0.85em; font-style: italic }
 b { margin-right: -0.3em; padding: 0 0.4em; border-radius: 1em; background: #3f6b3a; color: #fff }
 .barred { background: #a53a22; font-weight: 400 }

@@ -5,7 +5,8 @@ import ../rules/garden { Chore, Day, Garden }
 import ../rules/life { Life }
 import ../rules/paths { Crossing }
 import ../rules/plants { Bed }
-import ../shapes/map { middle_of, site_of }
+import ../rules/shelters { Shelter }
+import ../shapes/map { door_of, middle_of, site_of }
 
 pub view BedMarker(bed: Bed, garden: Garden, day: Day?, on.choose) {
   <button
@@ -69,5 +70,16 @@ pub view CrossingMarker(crossing: Crossing, life: Life, years_left: Int?) {
         "+ {crossing.label}"
       }
     </span>
+  </button>
+}
+
+pub view ShelterMarker(shelter: Shelter, on.choose) {
+  <button
+    class="plain marker shelter"
+    style.left="{door_of(shelter).x / map.width * 100.0}%"
+    style.top="{door_of(shelter).y / map.height * 100.0}%"
+    on.click={on.choose()}
+  >
+    <span class="tag">"Shelter"</span>
   </button>
 }

@@ -12,7 +12,9 @@ p { margin: 0; line-height: 1.3 }
 .afternoons .spent { background: none; opacity: 0.5 }
 .promise { display: flex; flex: 1 1 11rem; align-items: center; gap: 0.5rem; min-height: 2.6rem; font-style: italic }
 .swatch { flex: none; height: 2rem; outline: 1px solid #2a140599; transition: width 0.3s }
-.primary { min-width: 7.5rem }
+.planning { display: grid; gap: 0.55rem }
+footer button { min-width: 12.5rem }
+footer .primary { min-width: 7rem }
 
 @media (max-width: 560px) {
   .promise { flex-basis: 100% }

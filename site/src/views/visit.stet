@@ -1,9 +1,11 @@
 // The left-hand page, where one year is planned and lived.
 import ../art/portraits { Cameo }
 import ../keeping
+import ../passing
 import ../rules/life { Life, century }
 import ../rules/plants { Bed }
 import ../rules/weather { Season }
+import ../rules/year { Year }
 import ../shapes/tints { tint_of }
 import ../story/cast { calling }
 import ../story/telling { tell_band }
@@ -11,45 +13,80 @@ import ./almanac { Almanac }
 import ./garden_map { GardenMap }
 import ./pickers { SeedPicker, ShelterPicker }
 import ./plan { Plan }
+import ../rules/keepers
 
 type Picking = nothing | crop(Bed) | shelter
 
 pub view Visit(life: Life) {
-  var season: Season? = :spring
   var picking = Picking.nothing
 
   live outlook = life.outlook()
-  live tint = tint_of(@outlook, :horn)
 
   fn show(season: Season?) {
-    @season = season
+    passing.show(season)
     if season is none { @picking = :shelter }
   }
 
+  <section class="visit" aria-label="This year">
+    <Heading life={life}/>
+    <div class="planning" inert={passing.is_busy}>
+      <GardenMap
+        life={life}
+        season={passing.season}
+        walked={passing.walked}
+        on.bed={@picking = :crop(value)}
+        on.shelter={show(none)}
+      />
+      <Plan life={life}/>
+      <Almanac life={life} outlook={@outlook} shown={passing.season} on.show={show(value)}/>
+    </div>
+    <footer>
+      <ComingBand outlook={@outlook}/>
+      <TimeButtons date={life.date()} keeper={life.keeper()}/>
+    </footer>
+  </section>
   match @picking {
     :nothing => {}
     :crop(bed) => <SeedPicker life={life} bed={bed} on.close={@picking = :nothing}/>
     :shelter => <ShelterPicker life={life} on.close={@picking = :nothing}/>
   }
-  <section class="visit" aria-label="This year">
-    <Heading life={life}/>
-    <GardenMap life={life} season={@season} walked={1.0} on.choose={@picking = :crop(value)}/>
-    <Plan life={life}/>
-    <Almanac life={life} outlook={@outlook} shown={@season} on.show={show(value)}/>
-    <footer>
-      <p class="promise" role="status">
-        <span
-          class="swatch"
-          style.width="{@outlook.band.total() / 3}px"
-          style.background-color="hsl({@tint.hue} {@tint.saturation}% {@tint.lightness}%)"
-        ></span>
-        {tell_band(@outlook)}
-      </p>
-      <button class="primary" on.click={keeping.live_year(life.date())}>
-        "Live {life.date()}"
-      </button>
-    </footer>
-  </section>
+}
+
+view ComingBand(outlook: Year) {
+  live tint = tint_of(outlook, :horn)
+
+  <p class="promise" role="status">
+    <span
+      class="swatch"
+      style.width="{outlook.band.total() / 3}px"
+      style.background-color="hsl({@tint.hue} {@tint.saturation}% {@tint.lightness}%)"
+    ></span>
+    {tell_band(outlook)}
+  </p>
+}
+
+// Each button turns into its own way out, so that it keeps the focus.
+view TimeButtons(date: Int, keeper: keepers.Keeper) {
+  live is_watching = passing.watch_year.running
+  live is_hurrying = passing.leave_to.running
+
+  <button
+    disabled={@is_watching}
+    on.click={if @is_hurrying { passing.take_over() } else { passing.leave_to(keeper) }}
+  >
+    if @is_hurrying {
+      "Take over again"
+    } else {
+      "Leave it to {keeper.first_name} till {keeper.until}"
+    }
+  </button>
+  <button
+    class="primary"
+    disabled={@is_hurrying}
+    on.click={if @is_watching { keeping.live_year(date) } else { passing.watch_year(date) }}
+  >
+    if @is_watching { "Skip ahead" } else { "Live {date}" }
+  </button>
 }
 
 view Heading(life: Life) {

@@ -1,0 +1,63 @@
+// Time as it passes on the screen. A year is saved only once it has played out, or been skipped.
+import ./keeping
+import ./rules/keepers { Keeper }
+import ./rules/weather { Season }
+
+const walk_ms = 1100.0
+const mealtime = 400ms
+const winter_time = 900ms
+const time_per_hurried_year = 450ms
+
+// The season that the garden shows, where none is winter.
+pub var season: Season? = :spring
+
+// The share of her walk that's behind her.
+pub var walked = 1.0
+
+pub live is_busy = watch_year.running or leave_to.running
+
+live showing = (keeping.life?.seed, keeping.life?.date())
+
+// However a new year comes, even from another tab, it starts with a still garden in spring.
+task greet_each_year {
+  restart on @showing
+
+  watch_year.stop()
+  show(:spring)
+}
+
+pub fn show(season: Season?) { (@season, @walked) = (season, 1.0) }
+
+pub action watch_year(date: Int) {
+  skip if running
+
+  for season in Season.all {
+    show(season)
+    if not Window.matches_media("(prefers-reduced-motion: reduce)") { await walk() }
+    await sleep(mealtime)
+  }
+
+  show(none)
+  await sleep(winter_time)
+  keeping.live_year(date)
+}
+
+fn walk() {
+  @walked = 0.0
+  start = await Window.next_frame()
+  while @walked < 1.0 {
+    now = await Window.next_frame()
+    @walked = min((now - start) / walk_ms, 1.0)
+  }
+}
+
+pub action leave_to(keeper: Keeper) {
+  skip if running
+
+  loop {
+    await sleep(time_per_hurried_year)
+    if not keeping.leave_year_to(keeper) { return }
+  }
+}
+
+pub fn take_over() { leave_to.stop() }

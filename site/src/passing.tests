@@ -1,0 +1,63 @@
+import test_tabs { css, open_tab, wait }
+import ./helpers { open_with, untended_until }
+
+with test_tabs
+
+test "a year plays through its seasons, and only then adds its band" {
+  tab = open_with(untended_until(1927))
+  tab.click("Live 1927")
+  wait(500ms)
+  for name in ["spring", "summer", "autumn", "winter"] {
+    expect tab.count(css(".garden.in-{name}")) == 1 and tab.count(css(".plate .ring")) == 35
+    wait(1500ms)
+  }
+
+  expect tab.count(css(".garden.in-spring")) == 1 and tab.count(css(".plate .ring")) == 70
+}
+
+test "skipping ahead lives the year just once" {
+  tab = open_with(untended_until(1927))
+  tab.click("Live 1927")
+  wait(2s)
+  tab.click("Skip ahead")
+  expect tab.is_visible("Live 1928") and tab.count(css(".garden.in-spring")) == 1
+  wait(10s)
+  expect tab.is_visible("Year 2 of 100")
+}
+
+test "a reload in the middle of a year keeps the plan, and adds no band" {
+  tab = open_with(untended_until(1927))
+  tab.click("Build a ramp")
+  tab.click("Live 1927")
+  wait(2s)
+  tab.reload()
+  wait(10s)
+  expect tab.is_visible("Live 1927") and tab.texts(css(".plan button")) == ["New ramp"]
+}
+
+test "two tabs that live the same year add one band between them" {
+  first = open_with(untended_until(1927))
+  second = open_tab("/")
+  first.click("Live 1927")
+  wait(each(0s, 2s))
+  second.click("Live 1927")
+  wait(10s)
+  expect first.is_visible("Live 1928") and second.is_visible("Live 1928")
+}
+
+test "a keeper who's left to it stops when the next one comes" {
+  tab = open_with(untended_until(1936))
+  tab.click("Leave it to Edith till 1939")
+  expect tab.is_disabled("Live 1936")
+  wait(10s)
+  expect tab.is_visible("Year 14 of 100") and tab.is_visible("1 afternoon to spare")
+}
+
+test "you can take over from a keeper at any year" {
+  tab = open_with(untended_until(1927))
+  tab.click("Leave it to Edith till 1939")
+  wait(1s)
+  tab.click("Take over again")
+  wait(10s)
+  expect tab.is_visible("Live 1929")
+}
