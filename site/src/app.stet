@@ -2,7 +2,9 @@ import widgets/toasts
 import ./keeping
 import ./rules/habits { century_by_habit }
 import ./views/cover { Cover }
+import ./views/letters { Handover }
 import ./views/reader { Reader }
+import ./views/running_head { RunningHead }
 import ./views/visit { Visit }
 
 // She's on the cover, so that there's a whole shell to read before one's own has grown.
@@ -12,10 +14,13 @@ view Page() {
   <main class="book light">
     if keeping.life is some(life) {
       <div class="left-page">
-        <header class="running-head"><h1>"Written on the Shell"</h1></header>
+        <RunningHead/>
         if not life.is_complete() { <Visit life={life}/> }
       </div>
       <Reader name={life.name} years={life.years}/>
+      if keeping.has_new_keeper {
+        <Handover keeper={life.keeper()} name={life.name} on.close={keeping.greet(life.keeper())}/>
+      }
     } else {
       <Cover elder_name={elder.name}/>
       <Reader name={elder.name} years={elder.years}/>

@@ -4,7 +4,7 @@ import ./rules/life { Life }
 
 pub fn open_with(life: Life) -> BrowserTab {
   tab = open_blank_tab()
-  tab.store(:local, "tortoise", "\{\"life\":{json.encode(life)}}")
+  tab.store(:local, "tortoise", json.fill(`{"life": ?, "greeted": ?}`, life, life.keeper().name))
   tab.visit("/")
   tab
 }

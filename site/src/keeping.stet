@@ -6,10 +6,15 @@ import ./rules/keepers { Keeper }
 import ./rules/life { Life }
 import ./rules/garden { Chore }
 
-data Saved is Json { life: Life? = none }
+// `greeted` is the latest keeper whose note has been read.
+data Saved is Json { life: Life? = none, greeted: Keeper? = none }
 
 live saved = storage.slot("tortoise", Saved {})
 pub live life = @saved.value.life
+
+pub live has_new_keeper = @life is some(life) and @saved.value.greeted != life.keeper()
+
+pub fn greet(keeper: Keeper) { @saved.change(it => it.greeted = keeper) }
 
 pub fn hatch(name: Str) {
   hatchling = Life(name, Random.below(1_000_000))

@@ -50,6 +50,7 @@ test "a keeper who's left to it stops when the next one comes" {
   tab.click("Leave it to Edith till 1939")
   expect tab.is_disabled("Live 1936")
   wait(10s)
+  tab.click("Go into the garden")
   expect tab.is_visible("Year 14 of 100") and tab.is_visible("1 afternoon to spare")
 }
 

@@ -22,3 +22,36 @@ pub table calling(keeper: Keeper) -> Str {
   :ife     => "midwife"
   :wren    => "Wilf's granddaughter"
 }
+
+// The note that each keeper finds with the tortoise.
+pub fn note_for(keeper: Keeper, name: Str) -> Text {
+  match keeper {
+    :edith => "Keep it warm, miss, and mind how you feed it. They write everything down, tortoises. Thanks for the umbrella."
+    :wilf => "To the child who is billeted in my house. {name} is not a toy, a step or a weapon. She is a long way from home too. You will find her a good listener."
+    :arthur => "Dear whoever. This is {name}. She likes dandylions. I never had no wood for bridges. Please do better than me, and tell her I never wanted to go."
+    :dolly => "One tortoise, {name}, in sound structural condition. Crossings to be inspected each spring. She is better company than you would think."
+    :nirmala => "Darling, she's yours! {name} has heard every song I ever wrote, and only walked out of four. Do tell her that she's beautiful."
+    :gareth => "Please find enclosed {name}, and a summary of my notebooks. In brief: something to eat in every season, and not all at once."
+    :ife => "Boiler's on a timer. Bins are Tuesday. {name} is the best thing about the place, and it took me eight years to notice. Be quicker."
+    :wren => "I've handed over a great many babies, but never one of ninety. {name} knew your grandfather. Look near the middle of any plate, and there he is."
+  }
+}
+
+pub fn signature_for(keeper: Keeper) -> Text {
+  Keeper.all.get(Int(keeper) - 1)?.full_name() else "A sailor"
+}
+
+pub fn character_of(keeper: Keeper) -> Str {
+  match keeper {
+    :edith => "Left to herself, she does everything properly."
+    :wilf =>
+      "That's too little for a crossing. He's nine, and left to himself he plants only dandelions."
+    :arthur =>
+      "He can build a crossing in just one, and has no patience with violets or strawberries."
+    :dolly => "Left to herself, she plants strawberries and nothing else."
+    :nirmala => "Left to herself, she misses very little."
+    :gareth => "Left to himself, he remembers the garden about one year in four."
+    :ife => "She's always on call, and makes the most of them."
+    :wren => "She's been hearing about this tortoise all her life."
+  }
+}

@@ -13,7 +13,7 @@ import ./almanac { Almanac }
 import ./garden_map { GardenMap }
 import ./pickers { SeedPicker, ShelterPicker }
 import ./plan { Plan }
-import ../rules/keepers
+import ../rules/keepers { Keeper }
 
 type Picking = nothing | crop(Bed) | shelter
 
@@ -66,7 +66,7 @@ view ComingBand(outlook: Year) {
 }
 
 // Each button turns into its own way out, so that it keeps the focus.
-view TimeButtons(date: Int, keeper: keepers.Keeper) {
+view TimeButtons(date: Int, keeper: Keeper) {
   live is_watching = passing.watch_year.running
   live is_hurrying = passing.leave_to.running
 

@@ -1,0 +1,56 @@
+// The dialogs that introduce each keeper, and explain how a tortoise is kept.
+import widgets/dialog
+import ../art/portraits { Cameo }
+import ../rules/keepers { Keeper }
+import ../story/cast { calling, character_of, note_for, signature_for }
+
+pub view Handover(keeper: Keeper, name: Str, on.close) {
+  <dialog.AlertDialog class="letter" aria-label="A new keeper" on.close={on.close()}>
+    <div class="introduction">
+      <Cameo keeper={keeper}/>
+      <div>
+        <small>"In {keeper.from}, {name} passes to"</small>
+        <h2>"{keeper.full_name()}, {calling(keeper)}"</h2>
+      </div>
+    </div>
+    <blockquote>{note_for(keeper, name)}<cite>{signature_for(keeper)}</cite></blockquote>
+    <p>
+      "{keeper.first_name} can spare "
+      <b>"{keeper.afternoons.with_noun("afternoon", "afternoons")} a year. "</b>
+      {character_of(keeper)}
+    </p>
+    if keeper == :edith { <Advice/> }
+    <button class="primary" on.click={on.close()}>"Go into the garden"</button>
+  </dialog.AlertDialog>
+}
+
+pub view Help(on.close) {
+  <dialog.Dialog class="letter" aria-label="How to keep a tortoise" on.close={on.close()}>
+    <h2>"How to keep a tortoise"</h2>
+    <Advice/>
+    <p>
+      "Spring's food swells the front of her shell, summer's the flanks and autumn's the back. "
+      "Fat years leave golden horn, and lean ones dark. Drought reddens it, and cold dulls it. "
+      "She walks fastest between the ages of 12 and 84."
+    </p>
+    <button class="primary" on.click={on.close()}>"Close"</button>
+  </dialog.Dialog>
+}
+
+view Advice() {
+  <ul>
+    <li>
+      <b>"Plant for all three seasons. "</b>
+      "She walks to the best food that she can reach before the day cools."
+    </li>
+    <li>
+      <b>"Build crossings. "</b>
+      "The far beds are richer, but too far on a cold day. Crops and crossings both wear out."
+    </li>
+    <li><b>"Match her shelter to the winter, "</b>"or she'll burn up what she ate."</li>
+    <li>
+      <b>"Be steady. "</b>
+      "Good years leave wide bands. Feast and famine raise her plates into peaks."
+    </li>
+  </ul>
+}
