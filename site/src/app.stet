@@ -1,7 +1,9 @@
+import widgets/dialog
 import widgets/toasts
 import ./keeping
 import ./rules/habits { century_by_habit }
 import ./views/cover { Cover }
+import ./views/ending { Ending }
 import ./views/letters { Handover }
 import ./views/reader { Reader }
 import ./views/running_head { RunningHead }
@@ -14,8 +16,8 @@ view Page() {
   <main class="book light">
     if keeping.life is some(life) {
       <div class="left-page">
-        <RunningHead/>
-        if not life.is_complete() { <Visit life={life}/> }
+        <RunningHead name={life.name}/>
+        if life.is_complete() { <Ending life={life}/> } else { <Visit life={life}/> }
       </div>
       <Reader name={life.name} years={life.years}/>
       if keeping.has_new_keeper {
@@ -25,6 +27,7 @@ view Page() {
       <Cover elder_name={elder.name}/>
       <Reader name={elder.name} years={elder.years}/>
     }
+    <dialog.ConfirmDialog/>
     <toasts.ToastList/>
   </main>
 }

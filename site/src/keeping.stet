@@ -47,3 +47,5 @@ pub fn leave_year_to(keeper: Keeper) -> Bool {
     false
   })
 }
+
+pub fn start_over() { @saved.set(Saved {}) }

@@ -1,11 +1,31 @@
+import widgets/dialog
+import ../keeping
+import ../passing
 import ./letters { Help }
 
-pub view RunningHead() {
+pub view RunningHead(name: Str) {
   var shows_help = false
+
+  action start_over() {
+    skip if running
+
+    passing.take_over()
+    detail = "Her shell will be forgotten, and you'll begin again with a new egg."
+    if await dialog.confirm(
+      "Part with {name}?",
+      detail: detail,
+      accept: "Say goodbye",
+      decline: "Keep her",
+      is_destructive: true,
+    ) {
+      keeping.start_over()
+    }
+  }
 
   <header class="running-head">
     <h1>"Written on the Shell"</h1>
     <button class="ghost small" on.click={@shows_help = true}>"Help"</button>
+    <button class="ghost small" on.click={start_over()}>"Start over"</button>
   </header>
   if @shows_help { <Help on.close={@shows_help = false}/> }
 }
