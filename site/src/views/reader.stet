@@ -6,12 +6,14 @@ import ../art/from_side { FromSide }
 import ../rules/year { Year }
 import ../shapes/tints { Coloring }
 import ../story/telling { tell_shell }
+import ./daybook { Daybook }
 import ./memory { Memory }
 import ./ring_strip { RingStrip }
 
 table Aspect | label: Str {
   above      | "From above"
   side       | "From the side"
+  daybook    | "Daybook"
 }
 
 pub view Reader(name: Str, years: List<Year>) {
@@ -51,24 +53,27 @@ pub view Reader(name: Str, years: List<Year>) {
       </label>
     </header>
     <tabs.Panel id="aspect" class="stage">
-      <Zoomable key={@aspect} label="Magnifying glass" fills={true} most={16.0}>
-        match @aspect {
-          :above => <FromAbove
+      match @aspect {
+        :above => <Zoomable label="Magnifying glass" fills={true} most={16.0}>
+          <FromAbove
             years={years}
             coloring={@coloring}
             marked={@marked}
             on.point={@pointed = value}
             on.touch={touch(value)}
           />
-          :side => <FromSide
+        </Zoomable>
+        :side => <Zoomable label="Magnifying glass" fills={true} most={16.0}>
+          <FromSide
             years={years}
             coloring={@coloring}
             marked={@marked}
             on.point={@pointed = value}
             on.touch={touch(value)}
           />
-        }
-      </Zoomable>
+        </Zoomable>
+        :daybook => <Daybook years={years} ring={@ring} on.touch={touch(value)}/>
+      }
     </tabs.Panel>
     <p class="caption">"{name}, with {@age.with_noun("ring", "rings")}: {tell_shell(years)}"</p>
     <RingStrip years={years} coloring={@coloring} ring={@ring} on.touch={touch(value)}/>

@@ -1,0 +1,20 @@
+import test_tabs { css }
+import ../helpers { open_with, untended_until }
+
+with test_tabs
+
+test "the daybook lists each year, sorts by width, and leads to a year's ring" {
+  tab = open_with(untended_until(1935))
+  tab.click("Daybook")
+  expect tab.texts(css(".daybook td"))[..6] == ["1927", "Edith", "soundly", "10/30", "0.22 mm", "0"]
+  tab.click("Band")
+  expect tab.texts(css(".daybook .row-link"))[0] == "1934"
+  tab.click("1930")
+  expect tab.has_text(css(".memory"), "She was in the watering can.")
+}
+
+test "a hatchling's daybook says why it's empty" {
+  tab = open_with(untended_until(1927))
+  tab.click("Daybook")
+  expect tab.is_visible("Nothing is written yet. Live a year first.")
+}
