@@ -24,15 +24,15 @@ pub view FromSide(
   </svg>
 }
 
-// A small tortoise for a scene, facing right with its feet at the origin. It's about 100 units long
+// A small tortoise for a scene, facing right with its feet at the origin. It's about 85 units long
 // when full grown, and a hatchling is drawn larger than life so that it can be found.
-pub view Figurine(years: List<Year>) {
+pub view Figurine(years: List<Year>, most_rings: Int = 8) {
   live millimeters = extent(ring_sizes(years)[years.size]).length()
 
   <g class="figurine" transform="scale({0.23 + @millimeters / 2400.0}) translate(0 -32)">
     <Profile
       years={years}
-      stride={years.size / 7 + 1}
+      stride={max(years.size.ceil_div(most_rings), 1)}
       coloring={:horn}
       marked={none}
       on.point={}

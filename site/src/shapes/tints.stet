@@ -40,7 +40,7 @@ pub fn tint_of(year: Year, coloring: Coloring) -> Tint {
     }
     :keepers => Tint {
       hue: hue_of(year.keeper),
-      saturation: 52,
+      saturation: 42,
       lightness: 34 + year.band.total() / 4,
     }
   }

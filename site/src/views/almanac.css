@@ -1,4 +1,4 @@
-.almanac { display: grid; grid-template-columns: repeat(4, minmax(0, 1fr)); gap: 0.5rem }
+.almanac { display: grid; grid-template-columns: repeat(4, minmax(0, 1fr)); gap: 0.5rem; container-type: inline-size }
 
 .season {
   display: grid;
@@ -29,6 +29,12 @@ small b { color: #a53a22 }
 .track { flex: 1; height: 6px; border-radius: 3px; background: #e9dfc6 }
 .track span { display: block; height: 100%; border-radius: 3px; background: #5b8f45; transition: width 0.3s }
 .poor .track span { background: #c9763a }
+
+@container (width < 38rem) {
+  .season { padding: 0.4rem }
+  strong, .outcome { font-size: 0.87rem }
+  small { font-size: 0.75rem }
+}
 
 @media (max-width: 560px) {
   .almanac { grid-template-columns: 1fr 1fr }

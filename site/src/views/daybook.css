@@ -1,1 +1,1 @@
-.daybook { max-height: 100%; --background: var(--cloth); --card: var(--cloth); --border: #ffffff22; --muted: #35594a; --accent: #35594a }
+.daybook { max-height: 100%; margin: 0; padding-inline: 0.5rem; border-radius: 4px; background: var(--leaf); color: var(--ink); font-size: 0.9rem }

@@ -21,12 +21,12 @@ fn entry_for(year: Year) -> Entry {
 
 pub view Daybook(years: List<Year>, ring: Int, on.touch: Int) {
   live columns = [
-    data_table.column("date", "Year"),
-    data_table.column("keeper", "Keeper"),
-    data_table.column("slept", "Slept"),
-    data_table.column("food", "Food", numeric: true),
-    data_table.column("width", "Band", numeric: true),
-    data_table.column("slant", "Slant", numeric: true),
+    data_table.column("date", "Year", width: 68),
+    data_table.column("keeper", "Keeper", width: 90),
+    data_table.column("slept", "Slept", width: 80),
+    data_table.column("food", "Food", width: 72, numeric: true),
+    data_table.column("width", "Band", width: 88, numeric: true),
+    data_table.column("slant", "Slant", width: 72, numeric: true),
   ]
   live table =
     data_table.table(years.map(entry_for), entry => "{entry.date}", @columns, is_paged: false)
@@ -34,7 +34,7 @@ pub view Daybook(years: List<Year>, ring: Int, on.touch: Int) {
   <data_table.Table
     table={@table}
     label="Daybook"
-    class="daybook"
+    class="daybook light"
     cards={false}
     empty="Nothing is written yet. Live a year first."
   >

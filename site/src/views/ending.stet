@@ -16,7 +16,7 @@ pub view Ending(life: Life) {
           <Sprig plant={favorite_food(life.years) else Plant.clover} is_in_flower={true}/>
         </g>
       }
-      <Figurine years={life.years}/>
+      <Figurine years={life.years} most_rings={50}/>
     </svg>
     <h2>"{life.name} is a hundred"</h2>
     <p>

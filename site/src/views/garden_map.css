@@ -1,6 +1,9 @@
 .garden {
   position: relative;
   container-type: inline-size;
+  /* It's kept small enough that the year's button is on the screen with it. */
+  width: min(100%, max(28rem, (100dvh - 21rem) * 1.6));
+  margin-inline: auto;
   overflow: clip;
   border-radius: 12px;
   box-shadow: 0 0 0 1px #8a765099, 0 3px 10px #5a431a33;

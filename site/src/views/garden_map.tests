@@ -14,3 +14,14 @@ test "in each season, the tortoise is drawn at the bed that she chose" {
   tab.click(css(".season.winter"))
   expect tab.count(css(".walker")) == 0 and tab.count(css(".snore")) == 1
 }
+
+test "the longest tag stays inside the garden, and the page fits its window" {
+  var life = untended_until(1927)
+  expect life.add_chore(:plant(:meadow, :strawberries))
+  for _ in 0..3 { life.live_year() }
+  tab = open_with(life)
+  tab.resize(each(360, 1100), 700)
+  (tag, garden) = (tab.bounding_box(css(".meadow .tag")), tab.bounding_box(css(".garden")))
+  expect tag.x + tag.width < garden.x + garden.width
+  expect not tab.overflows_horizontally(css("html"))
+}

@@ -3,6 +3,7 @@
 h2 { margin: 0; font-size: 1.6rem; font-weight: 400; line-height: 1.1 }
 small { color: var(--faded); font-size: 1rem; font-style: italic }
 p, li { color: var(--ink); line-height: 1.3 }
+li + li { margin-top: 0.3rem }
 
 blockquote {
   margin: 1.1rem 0;

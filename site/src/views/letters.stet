@@ -41,11 +41,11 @@ view Advice() {
   <ul>
     <li>
       <b>"Plant for all three seasons. "</b>
-      "She walks to the best food that she can reach before the day cools."
+      "The tortoise walks to the best food that she can reach before the day cools."
     </li>
     <li>
       <b>"Build crossings. "</b>
-      "The far beds are richer, but too far on a cold day. Crops and crossings both wear out."
+      "The far beds are richer, but may be too far on a cold day. Crops and crossings both wear out."
     </li>
     <li><b>"Match her shelter to the winter, "</b>"or she'll burn up what she ate."</li>
     <li>

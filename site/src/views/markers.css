@@ -13,7 +13,7 @@
   border-radius: 1em;
   background: var(--leaf);
   box-shadow: 0 1px 3px #0005;
-  font-size: clamp(0.65rem, 2.1cqw, 1rem);
+  font-size: clamp(0.62rem, 2.1cqw, 1rem);
   line-height: 1.25;
   white-space: nowrap;
 }
@@ -22,9 +22,9 @@
 .works .missing { align-self: center; outline: 1px dashed var(--leaf); outline-offset: -2px }
 .marker:hover .tag, [aria-pressed="true"] .tag { background: #f7d778; color: var(--ink) }
 small { color: inherit; font-size: 0.85em; font-style: italic }
-b { margin-right: -0.3em; padding: 0 0.4em; border-radius: 1em; background: #3f6b3a; color: #fff }
-.barred { background: #a53a22; font-weight: 400 }
+.meadow { justify-content: end }
+.meadow .tag { justify-content: center; min-width: 19cqw; margin-right: -3cqw }
 
-@container (max-width: 460px) {
-  small { display: none }
-}
+/* What a crop is worth this season sits at the top corner of its bed. */
+b { position: absolute; top: 8%; right: -12%; padding: 0 0.45em; border: 1px solid #fff; border-radius: 1em; background: #2f5a2c; color: #fff }
+.barred { background: #a53a22; font-weight: 400 }

@@ -48,7 +48,13 @@ li span { display: flex; align-items: center; gap: 0.3rem; color: var(--faded) }
   .memory { height: 14rem; overflow-y: auto }
 }
 
+@media (1000px <= width < 1280px) {
+  .memory { grid-template-columns: 7rem 1fr; padding: 0.6rem 0.8rem }
+  blockquote { font-size: 0.95rem }
+}
+
 @media (max-width: 560px) {
   .memory { grid-template-columns: 6rem 1fr; gap: 0.5rem 0.75rem }
   ul { grid-template-columns: 1fr 1fr }
+  li { min-height: 0 }
 }

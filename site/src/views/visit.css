@@ -1,5 +1,4 @@
-/* The garden is kept small enough that the year's button is on the screen with it. */
-.visit { display: grid; gap: 0.7rem; width: min(100%, max(34rem, (100dvh - 20.5rem) * 1.6)); margin: auto }
+.visit { display: grid; grid-template-columns: minmax(0, 1fr); gap: 0.55rem; width: min(100%, max(41rem, (100dvh - 21rem) * 1.6)); margin: auto }
 header, footer { display: flex; align-items: center; gap: 0.5rem 0.7rem }
 footer { flex-wrap: wrap; justify-content: end }
 hgroup { display: flex; flex-flow: row wrap; align-items: baseline; gap: 0 0.7rem }
@@ -17,5 +16,8 @@ footer button { min-width: 12.5rem }
 footer .primary { min-width: 7rem }
 
 @media (max-width: 560px) {
+  header { font-size: 0.875rem; --cameo-size: 2.75rem }
+  h2 { font-size: 2.25rem }
+  hgroup p { font-size: inherit }
   .promise { flex-basis: 100% }
 }
