@@ -44,3 +44,18 @@ test "a ring is drawn just the same, sixty years on" {
   expect as_grown.0 is not none
     and (aged.attribute(ring, "d"), aged.attribute(ring, "fill")) == as_grown
 }
+
+test "a save whose years are out of order is reported, and a new egg can still hatch" {
+  tab = open_with(untended_until(1930))
+  saved = tab.stored(:local, "tortoise") else panic("it was just saved")
+  tab.store(:local, "tortoise", saved.replace("1928", "1931"))
+  tab.reload()
+  expect tab.is_visible("The tortoise that was saved in this browser can't be read.")
+  tab.click("Hatch the egg")
+  expect tab.is_visible("Go into the garden")
+}
+
+test "no run of random clicks breaks the page" {
+  set_time_limit(120s)
+  open_with(untended_until(each(1927, 1945, 2026))).run_random_steps(80)
+}

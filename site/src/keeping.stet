@@ -11,7 +11,7 @@ data Saved is Json { life: Life? = none, greeted: Keeper? = none }
 
 live saved = storage.slot("tortoise", Saved {})
 pub live life = @saved.value.life
-
+pub live is_save_unreadable = @saved.is_unreadable
 pub live has_new_keeper = @life is some(life) and @saved.value.greeted != life.keeper()
 
 pub fn greet(keeper: Keeper) { @saved.change(it => it.greeted = keeper) }

@@ -31,6 +31,9 @@ pub view Cover(elder_name: Str) {
       "Plant her meals, build her crossings and choose where she winters. "
       "Each year leaves one band on every plate of her shell, and nothing you do later will change it."
     </p>
+    if keeping.is_save_unreadable {
+      <p class="alert warning">"The tortoise that was saved in this browser can't be read."</p>
+    }
     <form on.submit={if not @name.is_empty() { keeping.hatch(@name) }}>
       <label>"Her name" <input maxlength="20" autocomplete="off" value={edit @typed}/></label>
       <button class="primary" disabled={@name.is_empty()}>"Hatch the egg"</button>
