@@ -1,4 +1,5 @@
-import test_tabs { css, open_tab }
+import test_tabs { css, open_tab, wait }
+import ../helpers { open_with, untended_until }
 
 with test_tabs
 
@@ -39,4 +40,43 @@ test "a drag along the strip follows the pointer, until it's let go" {
   tab.pointer_up()
   tab.point_at(css(".bands span:nth-child(90)"), 2, 10)
   expect tab.attribute("Ring", "aria-valuetext") == "1986, Nirmala Shah"
+}
+
+test "a finger just inside a band's edge finds that band, and not the ones painted under it" {
+  tab = open_with(untended_until(1931))
+  tab.resize(1600, 1100)
+  for ring in 1..=4 {
+    band = css(".plate:nth-child(3) [data-ring='{ring}']")
+    tab.finger_down(band, 1, tab.bounding_box(band).height / 2)
+    tab.finger_up()
+    expect tab.attribute("Ring", "aria-valuetext") == "{1926 + ring}, Edith Marlowe"
+    wait(1s)
+  }
+}
+
+test "coloring by keeper changes color just where the keeper changed" {
+  tab = open_with(untended_until(1942))
+  tab.click("Colour by keeper")
+  fills =
+    [13, 14].map(ring => tab.attribute(css(".plate:first-child [data-ring='{ring}']"), "fill"))
+  expect fills == ["hsl(275 42% 35%)", "hsl(8 42% 35%)"]
+}
+
+test "a diet of strawberries shows as peaks from the side" {
+  var spoiled = untended_until(1927), steady = untended_until(1927)
+  for _ in 0..10 {
+    expect spoiled.add_chore(:plant(:doorstep, :strawberries))
+      and steady.add_chore(:plant(:doorstep, :clover))
+    spoiled.live_year()
+    steady.live_year()
+  }
+
+  tops = [spoiled, steady].map(life => {
+    tab = open_with(life)
+    tab.resize(1360, 820)
+    tab.click("From the side")
+    tab.bounding_box(css(".stage g:has(> .peak)")).y
+  })
+
+  expect tops[0] < tops[1] - 25
 }
