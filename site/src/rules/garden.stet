@@ -2,7 +2,8 @@
 import json { Json }
 import ./forage { Food, Goodness, choose }
 import ./paths {
-  Crossing, Leg, Route, end_of, is_walk, legs_of, length_of, safe_paths, shortest_routes,
+  Crossing, Footpath, Leg, Route, end_of, footpaths, is_walk, legs_of, length_of, safe_paths,
+  shortest_routes,
 }
 import ./plants { Bed, Plant, goodness }
 import ./shelters { Shelter }
@@ -52,7 +53,29 @@ pub fn Garden.aged(self, weather: Weather) -> Garden {
   next
 }
 
-pub fn Garden.open_legs(self) -> List<Leg> { legs_of(safe_paths(@crossings.keys())) }
+// A leg is open just when it's along a path, either way, that isn't missing a crossing.
+pub fn Garden.open_legs(self) -> List<Leg> {
+  claim every leg in result {
+    any path in footpaths { @is_safe(path) and is_along(leg, path) }
+  }
+
+  claim every path in footpaths {
+    every leg: Leg {
+      if @is_safe(path) and is_along(leg, path) { result.has(leg) }
+    }
+  }
+
+  legs_of(safe_paths(@crossings.keys()))
+}
+
+spec fn Garden.is_safe(self, path: Footpath) -> Bool {
+  if path.needs is some(crossing) { @crossings.has(crossing) } else { true }
+}
+
+spec fn is_along(leg: Leg, path: Footpath) -> Bool {
+  leg.yards == path.yards
+    and ((leg.from, leg.to) == (path.a, path.b) or (leg.from, leg.to) == (path.b, path.a))
+}
 
 pub fn Garden.route_to(self, bed: Bed) -> Route? { shortest_routes(@open_legs()).get(bed.place) }
 

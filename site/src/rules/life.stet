@@ -102,6 +102,8 @@ pub fn Life.drop_chore(edit self, chore: Chore) {
 
 // How this year would go in the given garden.
 pub fn Life.year_in(self, garden: Garden) -> Year {
+  claim every season: Season { result.meals.during(season) == garden.meal(@day(season)) }
+
   meals = Meals {
     spring: garden.meal(@day(:spring)),
     summer: garden.meal(@day(:summer)),
