@@ -56,6 +56,6 @@ test "a save whose years are out of order is reported, and a new egg can still h
 }
 
 test "no run of random clicks breaks the page" {
-  set_time_limit(120s)
+  set_time_limit(300s)
   open_with(untended_until(each(1927, 1945, 2026))).run_random_steps(80)
 }

@@ -22,6 +22,7 @@
 .works .missing { align-self: center; outline: 1px dashed var(--leaf); outline-offset: -2px }
 .marker:hover .tag, [aria-pressed="true"] .tag { background: #f7d778; color: var(--ink) }
 small { color: inherit; font-size: 0.85em; font-style: italic }
+.tunnel .tag:not(.missing) { align-self: center; translate: 70% 0 }
 .meadow { justify-content: end }
 .meadow .tag { justify-content: center; min-width: 19cqw; margin-right: -3cqw }
 
