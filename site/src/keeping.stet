@@ -1,10 +1,10 @@
 // The page's state: the tortoise that's being kept, and the ways to change it.
 import json { Json }
 import storage
+import ./rules/garden { Chore }
 import ./rules/habits { plan_by_habit }
 import ./rules/keepers { Keeper }
 import ./rules/life { Life }
-import ./rules/garden { Chore }
 
 // `greeted` is the latest keeper whose note has been read.
 data Saved is Json { life: Life? = none, greeted: Keeper? = none }

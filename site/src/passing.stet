@@ -60,4 +60,9 @@ pub action leave_to(keeper: Keeper) {
   }
 }
 
-pub fn take_over() { leave_to.stop() }
+// Goes back to planning. A year that was still playing out hasn't happened.
+pub fn take_over() {
+  watch_year.stop()
+  leave_to.stop()
+  show(:spring)
+}

@@ -25,6 +25,16 @@ test "skipping ahead lives the year just once" {
   expect tab.is_visible("Year 2 of 100")
 }
 
+test "a year that's begun by mistake can be called off" {
+  tab = open_with(untended_until(1927))
+  tab.click("Live 1927")
+  wait(2s)
+  tab.click("Wait, not yet")
+  wait(10s)
+  tab.click("Build a ramp")
+  expect tab.is_visible("Live 1927") and tab.is_visible("1 afternoon to spare")
+}
+
 test "a reload in the middle of a year keeps the plan, and adds no band" {
   tab = open_with(untended_until(1927))
   tab.click("Build a ramp")

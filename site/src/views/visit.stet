@@ -65,16 +65,15 @@ view ComingBand(outlook: Year) {
   </p>
 }
 
-// Each button turns into its own way out, so that it keeps the focus.
+// These change their words while time passes, and aren't replaced, so that they keep the focus.
 view TimeButtons(date: Int, keeper: Keeper) {
   live is_watching = passing.watch_year.running
   live is_hurrying = passing.leave_to.running
 
-  <button
-    disabled={@is_watching}
-    on.click={if @is_hurrying { passing.take_over() } else { passing.leave_to(keeper) }}
-  >
-    if @is_hurrying {
+  <button on.click={if passing.is_busy { passing.take_over() } else { passing.leave_to(keeper) }}>
+    if @is_watching {
+      "Wait, not yet"
+    } else if @is_hurrying {
       "Take over again"
     } else {
       "Leave it to {keeper.first_name} till {keeper.until}"
