@@ -80,3 +80,33 @@ test "a diet of strawberries shows as peaks from the side" {
 
   expect tops[0] < tops[1] - 25
 }
+
+test "a memory has each season's own weather and meal" {
+  var life = untended_until(1976)
+  expect life.add_chore(:plant(:doorstep, :violets))
+  expect life.add_chore(:plant(:sundial, :strawberries))
+  autumn = life.weather().autumn
+  life.live_year()
+  expect autumn != :dry
+  expect open_with(life).texts(css(".memory li"))[..3] == [
+    "dry spring: Violets by the doorstep",
+    "dry summer: Strawberries by the sundial",
+    "{autumn.name} autumn: Only lawn grass",
+  ]
+}
+
+test "the mark on a plate lies between a band's own edge and the one before" {
+  tab = open_with(untended_until(1931))
+  tab.click("Earlier ring")
+  edges = [2, 3].filter_map(it => tab.attribute(css(".plate:first-child [data-ring='{it}']"), "d"))
+  expect tab.attribute(css(".plate:first-child .marked"), "d") == edges.join("")
+}
+
+test "each keeper's name on the strip starts under their first band" {
+  tab = open_tab("/")
+  tab.resize(1360, 820)
+  for i, first_ring in [1, 14, 20, 37, 49, 68, 77, 91] {
+    band = tab.bounding_box(css(".bands span:nth-child({first_ring + 1})"))
+    expect (tab.bounding_box(css(".reigns span:nth-of-type({i + 1})")).x - band.x).abs() <= 2
+  }
+}
