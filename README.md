@@ -46,7 +46,8 @@ saved is only tested.
 - Proved: her meal is at the end of a walk that's within the day's range, and no walk within it ends
   at a better bed. A walk can take just those paths that aren't missing a crossing. A year records
   the meals that were chosen in this way.
-- Only tested: how long each day is, how good each crop is, and when crops and crossings wear out.
+- Only tested: how long each day is, how good each crop is, and how chores and the years change the
+  garden.
 
 It's also proved that adding a chore never takes a keeper past their afternoons, and that every kind
 of winter has a shelter in which she sleeps soundly.

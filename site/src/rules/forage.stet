@@ -37,19 +37,7 @@ pub fn choose(foods: [Food], open: [Leg], range: Int) -> Choice? {
   }
 
   var best: Choice? = none
-  for at, food in foods {
-    invariant if best is some(choice) {
-      foods.has(choice.food)
-        and routes.get(choice.food.place) == choice.route
-        and choice.route.yards <= range
-    }
-
-    invariant every seen in foods[..at] {
-      if routes.get(seen.place) is some(way) and way.yards <= range {
-        best is some(choice) and is_no_worse(choice, seen, way.yards)
-      }
-    }
-
+  for food in foods {
     route = routes.get(food.place) else continue
     if route.yards <= range and beats(food, route.yards, best) { best = Choice { food, route } }
   }

@@ -60,6 +60,7 @@ pub proof fn plates_meet_without_overlapping(size: Growth, a: Site, b: Site, spo
   claim (depth(size, a, b, spot) == 0) == (depth(size, b, a, spot) == 0)
   claim (depth(size, a, b, spot) > 0) == (depth(size, b, a, spot) < 0)
 
+  // Each depth is the difference of the same two pulls, taken the other way round.
   depth_compares_pulls(size, a, b, spot)
   depth_compares_pulls(size, b, a, spot)
 }
