@@ -1,6 +1,7 @@
 import json
 import test_tabs { BrowserTab, open_blank_tab }
 import ./rules/life { Life }
+import ./rules/plants { Plant }
 
 pub fn open_with(life: Life) -> BrowserTab {
   tab = open_blank_tab()
@@ -13,5 +14,16 @@ pub fn open_with(life: Life) -> BrowserTab {
 pub fn untended_until(date: Int) -> Life {
   var life = Life("Tansy", 1)
   while life.date() < date { life.live_year() }
+  life
+}
+
+// A life in which the doorstep has been sown with the same plant every year.
+pub fn fed_until(date: Int, plant: Plant) -> Life {
+  var life = Life("Tansy", 1)
+  while life.date() < date {
+    expect life.add_chore(:plant(:doorstep, plant))
+    life.live_year()
+  }
+
   life
 }

@@ -16,10 +16,11 @@ pub fn Point.toward(self, other: Point, share: F64) -> Point {
 }
 
 // As SVG writes it.
-pub fn Point.text(self) -> Text { "{@x.to_fixed(2)},{@y.to_fixed(2)}" }
+pub fn Point.text(self, places: Int = 2) -> Text { "{@x.to_fixed(places)},{@y.to_fixed(places)}" }
 
+// On the rim, a hairline is under a hundredth of a millimeter wide, so it needs a third place.
 pub fn closed_path(corners: [Point]) -> Text {
-  "M{corners.map(corner => corner.text()).join(" ")}Z"
+  "M{corners.map(corner => corner.text(places: 3)).join(" ")}Z"
 }
 
-expect closed_path([Point(0.0, 1.0), Point(2.5, -3.0)]) == "M0.00,1.00 2.50,-3.00Z"
+expect closed_path([Point(0.0, 1.0), Point(2.5, -3.0)]) == "M0.000,1.000 2.500,-3.000Z"

@@ -1,36 +1,12 @@
 import ../rules/growth { hatchling }
+import ./measuring { hair, inset, seams_of }
 
 // These cover more than a century of feasts can add, and more than one year can.
 type Lifetime = Int where 1 <= it <= 5000
 type Yearly = Int where 1 <= it <= 50
 
-const hair = 0.000_001
-
-// How far a point is inside a convex polygon's nearest edge. It's negative outside.
-fn inset(point: Point, polygon: [Point]) -> F64 {
-  var least = F64.infinity()
-  for i, a in polygon {
-    b = polygon[(i + 1) % polygon.size]
-    if a.distance(b) < hair { continue }
-    cross = (b.x - a.x) * (point.y - a.y) - (b.y - a.y) * (point.x - a.x)
-    least = min(least, cross / a.distance(b))
-  }
-
-  least
-}
-
-// The pairs of plates that have a whole edge in common.
 fn seams(size: Growth) -> List<(Int, Int)> {
-  shapes = plate_sites.map(plate => placed_outline(size, plate))
-  var found = List<(Int, Int)>()
-  for a, shape in shapes {
-    for b in 0..a {
-      shared = shape.filter(corner => shapes[b].any(other => other.distance(corner) < hair))
-      if shared.any(corner => corner.distance(shared[0]) > 0.01) { found.push((b, a)) }
-    }
-  }
-
-  found
+  seams_of(plate_sites.map(plate => placed_outline(size, plate)), hair)
 }
 
 test "the shell has 35 plates, and as many seams as a shell with no holes has" {
