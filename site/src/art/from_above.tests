@@ -2,13 +2,10 @@
 import test_tabs { BrowserTab, css }
 import ../helpers { fed_until, open_with, untended_until }
 import ../rules/plants { Plant }
-import ../shapes/measuring { inset, points_in, read_point, seams_of }
+import ../shapes/measuring { inset, points_in, read_point, rounding, seams_of }
 import ../shapes/points { Point }
 
 with test_tabs
-
-// In millimeters. Two plates round the corner that they share separately.
-const rounding = 0.0015
 
 fn drawn_ring(tab: BrowserTab, plate: Int, ring: Int) -> List<Point> {
   path = tab.attribute(css(".plate:nth-child({plate + 1}) [data-ring='{ring}']"), "d")

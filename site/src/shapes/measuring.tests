@@ -4,6 +4,9 @@ import ./points { Point }
 // In millimeters. Floats can be out by less than this.
 pub const hair = 0.000_001
 
+// Two plates may be drawn this far apart, since each rounds the corner that they share.
+pub const rounding = 0.0015
+
 // How far a point is inside a convex polygon's nearest edge. It's negative outside.
 pub fn inset(point: Point, polygon: [Point]) -> F64 {
   var least = F64.infinity()
@@ -15,6 +18,18 @@ pub fn inset(point: Point, polygon: [Point]) -> F64 {
   }
 
   least
+}
+
+// Whether a point is inside a polygon, which needn't be convex.
+pub fn encloses(polygon: [Point], point: Point) -> Bool {
+  var is_inside = false
+  for i, a in polygon {
+    b = polygon[(i + 1) % polygon.size]
+    if (a.y > point.y) == (b.y > point.y) { continue }
+    if a.toward(b, (point.y - a.y) / (b.y - a.y)).x > point.x { is_inside = not is_inside }
+  }
+
+  is_inside
 }
 
 // The pairs of shapes that have a whole edge in common. Corners within `slack` are the same one.
