@@ -92,6 +92,15 @@ table yards_an_hour(age: Int) -> Int {
 // How many yards the tortoise can walk before the day cools.
 pub fn Day.range(self) -> Int { warm_hours(@season, @sky) * yards_an_hour(@age) }
 
+// The page's help promises this.
+pub proof fn she_walks_farthest_from_12_to_84(prime: Day, other_age: Int) {
+  require 12 <= prime.age <= 84
+
+  spec other = Day { ..prime, age: other_age }
+  claim 0 < other.range() <= prime.range()
+  claim (other.range() == prime.range()) == (12 <= other_age <= 84)
+}
+
 pub fn Garden.goodness_of(self, bed: Bed, day: Day) -> Goodness {
   crop = @crops.get(bed) else return 0
   goodness(crop.plant, bed, day.season, day.sky)

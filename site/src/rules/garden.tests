@@ -25,6 +25,22 @@ test "a flood takes only the crossings over the stream" {
     == [:ramp, :tunnel]
 }
 
+test "each kind of day has its own warm hours, in which a hatchling walks four yards each" {
+  (season, hours) = each(
+    (Season.spring, [8, 7, 5, 3]),
+    (Season.summer, [9, 8, 6, 5]),
+    (Season.autumn, [8, 7, 5, 3]),
+  )
+  expect [Sky.dry, :fair, :wet, :cold].map(sky => Day { season, sky, age: 0 }.range())
+    == hours.map(it => it * 4)
+}
+
+test "she gets quicker at 5 and at 12, and slower at 85" {
+  ranges =
+    [0, 4, 5, 11, 12, 84, 85, 99].map(age => Day { season: :spring, sky: :fair, age }.range())
+  expect ranges == [28, 28, 35, 35, 42, 42, 35, 35]
+}
+
 test "the orchard is too far on a cold day, or for a hatchling" {
   garden = Garden.as_found().after([:build(:tunnel), :plant(:orchard, :violets)])
   expect garden.meal(Day { season: :spring, sky: :fair, age: 5 })?.bed == Bed.orchard

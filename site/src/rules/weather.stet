@@ -37,6 +37,19 @@ pub table warm_hours(season: Season, sky: Sky) -> Int {
   _       | :cold => 3
 }
 
+// Worse weather always cuts a day short, but never to nothing, and summer's days are the longest.
+claim every season: Season {
+  0
+    < warm_hours(season, :cold)
+    < warm_hours(season, :wet)
+    < warm_hours(season, :fair)
+    < warm_hours(season, :dry)
+}
+
+claim every sky: Sky {
+  warm_hours(:summer, sky) > max(warm_hours(:spring, sky), warm_hours(:autumn, sky))
+}
+
 // Each life has its own weather, but for a few years that England still remembers.
 pub fn weather_in(year: Int, seed: Int) -> Weather {
   drawn = draw_weather(year, seed)
