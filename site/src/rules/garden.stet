@@ -112,6 +112,8 @@ pub data Meal is Json { bed: Bed, plant: Plant, goodness: Goodness, yards: Int }
 pub fn Garden.meal(self, day: Day) -> Meal? {
   claim if result is some(meal) {
     meal.yards <= day.range()
+      and meal.plant == @crops.get(meal.bed)?.plant
+      and 0 < meal.goodness
       and meal.goodness == @goodness_of(meal.bed, day)
       and any walk: List<Leg> {
         is_walk(@open_legs(), walk)
@@ -126,6 +128,9 @@ pub fn Garden.meal(self, day: Day) -> Meal? {
           and end_of(walk) == bed.place
           and length_of(walk) <= day.range() {
         @goodness_of(bed, day) <= (result?.goodness else 0)
+          and if result is some(meal) and meal.goodness == @goodness_of(bed, day) {
+            meal.yards <= length_of(walk)
+          }
       }
     }
   }
@@ -138,8 +143,36 @@ pub fn Garden.meal(self, day: Day) -> Meal? {
 
 // The way to that meal.
 pub fn Garden.walk_on(self, day: Day) -> List<Leg> {
+  claim is_walk(@open_legs(), result)
+  claim if @meal(day) is some(meal) {
+    end_of(result) == meal.bed.place and length_of(result) == meal.yards
+  } else {
+    result.is_empty()
+  }
+
+  // She's never led over a crossing that isn't there, or kept out after the day has cooled.
+  claim every leg in result {
+    every path in footpaths {
+      if is_along(leg, path) { @is_safe(path) }
+    }
+  }
+
+  claim length_of(result) <= day.range()
+
   meal = @meal(day) else return []
-  @route_to(meal.bed)?.legs else panic("a meal is in reach")
+  route = @route_to(meal.bed) else panic("a meal is in reach")
+
+  // The meal's walk and this route are each as short as any other.
+  prove meal.yards <= length_of(route.legs)
+  prove every walk: List<Leg> {
+    if is_walk(@open_legs(), walk) and end_of(walk) == meal.bed.place {
+      route.yards <= length_of(walk)
+    }
+  } by {
+    paths.no_walk_is_shorter(@open_legs(), shortest_routes(@open_legs()), walk)
+  }
+
+  route.legs
 }
 
 fn Garden.foods(self, day: Day) -> List<Food> {

@@ -63,19 +63,31 @@ pub spec fn leads_to(open: [Leg], route: Route, place: Place) -> Bool {
 pub fn shortest_routes(open: [Leg]) -> Map<Place, Route> {
   claim every place, route in result { leads_to(open, route, place) }
   claim are_shortest(open, result)
+  claim terminates
 
   var routes = Map<Place, Route>()
   routes[:home] = Route { legs: [], yards: 0 }
   loop {
+    // Each turn finds a way to a new place, or a shorter way to a known one.
+    decreases (unreached(routes), total_yards(routes))
     invariant every place, route in routes { leads_to(open, route, place) }
+    invariant every _, route in routes { route.yards >= 0 }
     invariant routes.get(:home)?.yards == 0
 
     leg = open.first_where(each_leg => is_short_cut(routes, each_leg)) else return routes
     start = routes.get(leg.from) else panic("a short cut starts somewhere that has a route")
     longer = Route { legs: start.legs + [leg], yards: start.yards + leg.yards }
+    spec before = routes
     routes[leg.to] = longer
+    prove unreached(routes) == unreached(before) - if before.has(leg.to) { 0 } else { 1 }
+    prove total_yards(routes) >= 0
+    prove if before.has(leg.to) { total_yards(routes) < total_yards(before) }
   }
 }
+
+spec fn unreached(routes: Map<Place, Route>) -> Int { Place.all.count(it => not routes.has(it)) }
+
+spec fn total_yards(routes: Map<Place, Route>) -> Int { routes.values().sum(it => it.yards) }
 
 fn is_short_cut(routes: Map<Place, Route>, leg: Leg) -> Bool {
   start = routes.get(leg.from) else return false

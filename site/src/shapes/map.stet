@@ -68,3 +68,11 @@ test "a walk to the orchard starts at home, and goes through the tunnel" {
   expect along_route(legs, 1.0) == spot_of(:orchard)
   expect along_route([], 0.5) == spot_of(:home)
 }
+
+test "a path goes through its crossing, whichever way it's walked" {
+  for path in footpaths {
+    crossing = path.needs else continue
+    expect along_path(path.a, path.b, 0.5) == site_of(crossing)
+    expect along_path(path.b, path.a, 0.5) == site_of(crossing)
+  }
+}
