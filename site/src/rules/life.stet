@@ -40,6 +40,9 @@ pub fn Life.is_kept_by(self, keeper: Keeper) -> Bool { @keeper() == keeper and n
 pub fn Life.weather(self) -> Weather { weather_in(@date(), @seed) }
 
 pub fn Life.day(self, season: Season) -> Day {
+  claim result.season == season and result.age == @years.size
+  claim result.sky == [@weather().spring, @weather().summer, @weather().autumn][Int(season)]
+
   Day { season, sky: @weather().sky(season), age: @age() }
 }
 
@@ -103,6 +106,16 @@ pub fn Life.drop_chore(edit self, chore: Chore) {
 // How this year would go in the given garden.
 pub fn Life.year_in(self, garden: Garden) -> Year {
   claim every season: Season { result.meals.during(season) == garden.meal(@day(season)) }
+  claim result.chores == @plan and result.weather == @weather() and result.shelter == garden.shelter
+  claim result.band == band_from(result.meals, result.sleep())
+
+  // Care is compared with the year just before, and with no other.
+  claim if @years.is_empty() { result.steepness == steepness_of(result.meals, none) }
+  claim every earlier in @years {
+    if earlier.date == result.date - 1 {
+      result.steepness == steepness_of(result.meals, earlier.meals)
+    }
+  }
 
   meals = Meals {
     spring: garden.meal(@day(:spring)),

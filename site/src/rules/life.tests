@@ -22,6 +22,20 @@ test "one rich season between two bare ones makes a steep band" {
   expect steepness_of(meals, Meals {}) == 7
 }
 
+test "a famine is steep in the year that it starts, and so is the year that ends it" {
+  var life = Life("Tansy", 1)
+  for _ in 0..12 {
+    if life.date() == 1937 { expect life.add_chore(:plant(:doorstep, :clover)) }
+    life.live_year()
+  }
+
+  // The dandelions' last year is 1933.
+  since_1933 = life.years[6..]
+  expect since_1933.map(year => Season.all.map(season => year.meals.goodness(season)))
+    == [[5, 0, 3], [0, 0, 0], [0, 0, 0], [0, 0, 0], [3, 1, 1], [3, 3, 3]]
+  expect since_1933[1..].map(year => year.steepness) == [1, 0, 0, 1, 0]
+}
+
 test "a keeper has only so many afternoons, but can always change their mind" {
   var life = Life("Tansy", 1)
   expect life.add_chore(:build(:ramp)) and life.add_chore(:plant(:rockery, :sedum))

@@ -63,3 +63,18 @@ pub fn steepness_of(meals: Meals, last_year: Meals?) -> Int {
   lurch = if last_year is some(last) { (meals.total() - last.total()).abs() / 2 } else { 0 }
   max(spread + lurch - unevenness_forgiven, 0)
 }
+
+// Three like meals, year after year, never raise a peak, however rich or poor they are.
+pub proof fn steady_care_lies_flat(meals: Meals, last_year: Meals) {
+  require meals.goodness(:spring) == meals.goodness(:summer)
+    and meals.goodness(:summer) == meals.goodness(:autumn)
+  require meals.total() == last_year.total()
+  claim steepness_of(meals, last_year) == 0 and steepness_of(meals, none) == 0
+}
+
+// They always show, whether they come in one year or in two, and whichever comes first.
+pub proof fn feast_and_famine_raise_a_peak(meals: Meals, last_year: Meals, a: Season, b: Season) {
+  require meals.goodness(a) - meals.goodness(b) >= 4
+    or (meals.total() - last_year.total()).abs() >= 8
+  claim steepness_of(meals, last_year) > 0
+}
