@@ -10,6 +10,7 @@ import ./year { Meals, Year, band_from, steepness_of }
 
 pub const century = 100
 
+// A save that breaks one of these claims isn't read.
 pub type Life {
   pub readonly name: Text,
   pub readonly seed: Int,
@@ -18,6 +19,12 @@ pub type Life {
 }
   claim @years.size <= century
   claim every age, year in @years { year.date == first_year + age }
+  claim every year in @years { year.keeper.from <= year.date <= year.keeper.until }
+  claim every year in @years {
+    can_be_done(year.chores, year.keeper) and year.could_have_grown()
+  }
+  claim can_be_done(@plan, keeper_in(first_year + @years.size))
+  claim @years.size < century or @plan.is_empty()
   // Later care never rewrites a year.
   claim every method {
     @years.size >= old @years.size and @years[..old @years.size] == old @years
@@ -59,7 +66,17 @@ pub fn Life.garden(self) -> Garden { @inherited_garden().after(@plan) }
 
 fn cost_of(chores: [Chore], keeper: Keeper) -> Int { chores.sum(chore => keeper.cost(chore)) }
 
-pub fn Life.afternoons_left(self) -> Int { @keeper().afternoons - cost_of(@plan, @keeper()) }
+fn can_be_done(chores: [Chore], keeper: Keeper) -> Bool {
+  cost_of(chores, keeper) <= keeper.afternoons and every later in 0..chores.size {
+    every earlier in 0..later { not clashes(chores[earlier], chores[later]) }
+  }
+}
+
+pub fn Life.afternoons_left(self) -> Int {
+  claim 0 <= result <= @keeper().afternoons - @plan.size
+
+  @keeper().afternoons - cost_of(@plan, @keeper())
+}
 
 // A bed holds one crop and the tortoise sleeps in one place, so a new choice replaces the old.
 fn clashes(a: Chore, b: Chore) -> Bool {
@@ -99,6 +116,8 @@ pub fn Life.add_chore(edit self, chore: Chore) -> Bool {
 // Takes this chore off the plan, or the one that it would replace.
 pub fn Life.drop_chore(edit self, chore: Chore) {
   claim @years == old @years
+  claim not @plan.has(chore)
+  claim every other in old @plan { clashes(chore, other) or @plan.has(other) }
 
   @plan.retain(other => not clashes(chore, other))
 }

@@ -63,3 +63,48 @@ test "a life reads back as it was saved" (seed: Int, plans: List<List<Chore>>) {
 
   expect json.try_decode<Life>(json.encode(life)) == life
 }
+
+// The first release wrote this.
+const first_save = `{"name":"Tansy","seed":1,"years":[{"date":1927,"keeper":"edith",`
+  + `"chores":[{"plant":["sundial","strawberries"]},{"build":"ramp"}],`
+  + `"weather":{"spring":"fair","summer":"fair","autumn":"fair","winter":"mild"},"meals":{`
+  + `"spring":{"bed":"doorstep","plant":"dandelions","goodness":5,"yards":8},`
+  + `"summer":{"bed":"sundial","plant":"strawberries","goodness":7,"yards":14},`
+  + `"autumn":{"bed":"doorstep","plant":"dandelions","goodness":3,"yards":8}},`
+  + `"shelter":"leaves","band":{"front":22,"flank":30,"back":14},"steepness":1}],`
+  + `"plan":[{"build":"ramp"},{"move_to":"shed"}]}`
+
+test "an old save is still read, even with the widest and steepest band that can grow" {
+  expect json.encode(json.decode<Life>(first_save)) == first_save
+  widest = first_save.replace(
+    `22,"flank":30,"back":14},"steepness":1`,
+    `42,"flank":42,"back":42},"steepness":17`,
+  )
+  expect json.decode<Life>(widest).years[0].steepness == 17
+}
+
+test "a save that no keeper could have made isn't read" {
+  (sound, forged) = each(
+    (`"edith"`, `"wilf"`),
+    (`{"move_to":"shed"}`, `{"build":"plank"}`),
+    (`{"plant":["sundial","strawberries"]}`, `{"build":"plank"}`),
+    (`"plan":[{"build":"ramp"}`, `"plan":[{"move_to":"shed"}`),
+    (`"plan":[{"build":"ramp"}`, `"plan":[{"move_to":"cellar"}`),
+    (`{"build":"ramp"}],`, `{"plant":["sundial","sedum"]}],`),
+    (`"front":22`, `"front":0`),
+    (`"front":22`, `"front":43`),
+    (`"flank":30`, `"flank":43`),
+    (`"back":14`, `"back":43`),
+    (`"steepness":1`, `"steepness":-1`),
+    (`"steepness":1`, `"steepness":18`),
+  )
+  expect json.try_decode<Life>(first_save.replace(sound, forged)) is none
+}
+
+test "a save with a plan for after the century isn't read" {
+  var life = Life("Tansy", 1)
+  for _ in 0..100 { life.live_year() }
+  saved = json.encode(life)
+  expect json.try_decode<Life>(saved) == life
+  expect json.try_decode<Life>(saved.replace(`"plan":[]`, `"plan":[{"build":"ramp"}]`)) is none
+}

@@ -35,6 +35,15 @@ pub data Year is Json {
 
 pub fn Year.sleep(self) -> Sleep { sleep_in(@shelter, @weather.winter) }
 
+// These are the most that any care can leave: a perfect meal and a sound sleep, and a lurch between
+// feast and famine.
+const most_horn = 42
+const most_steepness = 17
+
+pub fn Year.could_have_grown(self) -> Bool {
+  max(@band.front, max(@band.flank, @band.back)) <= most_horn and 0 <= @steepness <= most_steepness
+}
+
 // Even a year of lawn grass leaves this much in each part of the shell.
 const least_horn = 2
 
