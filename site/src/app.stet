@@ -9,6 +9,10 @@ import ./views/reader { Reader }
 import ./views/running_head { RunningHead }
 import ./views/visit { Visit }
 
+// Nothing on the page can lose a year of hers, unless someone has agreed to part with her.
+claim never uses Storage.set except [keeping.save, keeping.start_over]
+claim before keeping.start_over() { dialog.confirm returned true }
+
 // She's on the cover, so that there's a whole shell to read before one's own has grown.
 const elder = century_by_habit("Old Mab", 2)
 

@@ -3,9 +3,13 @@ import test_tabs { BrowserTab, open_blank_tab }
 import ./rules/life { Life }
 import ./rules/plants { Plant }
 
+pub fn save_of(life: Life) -> Text {
+  json.fill(`{"life": ?, "greeted": ?}`, life, life.keeper().name)
+}
+
 pub fn open_with(life: Life) -> BrowserTab {
   tab = open_blank_tab()
-  tab.store(:local, "tortoise", json.fill(`{"life": ?, "greeted": ?}`, life, life.keeper().name))
+  tab.store(:local, "tortoise", save_of(life))
   tab.visit("/")
   tab
 }

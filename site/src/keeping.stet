@@ -14,38 +14,62 @@ pub live life = @saved.value.life
 pub live is_save_unreadable = @saved.is_unreadable
 pub live has_new_keeper = @life is some(life) and @saved.value.greeted != life.keeper()
 
-pub fn greet(keeper: Keeper) { @saved.change(it => it.greeted = keeper) }
+pub fn greet(keeper: Keeper) { save(:greet(keeper)) }
 
-pub fn hatch(name: Str) {
-  hatchling = Life(name, Random.below(1_000_000))
-  @saved.change(it => if it.life is none { it.life = hatchling })
-}
+pub fn hatch(name: Str) { save(:hatch(name, Random.below(1_000_000))) }
 
 // The date is the one that was on the screen, so a year that another tab has lived isn't followed
 // by one that nobody planned.
-pub fn live_year(date: Int) {
-  @saved.change(it => if edit it.life is some(life) and life.date() == date { life.live_year() })
-}
+pub fn live_year(date: Int) { save(:live_year(date)) }
 
-pub fn add_chore(chore: Chore) {
-  @saved.change(it => if edit it.life is some(life) { _ = life.add_chore(chore) })
-}
+pub fn add_chore(chore: Chore) { save(:add_chore(chore)) }
 
-pub fn drop_chore(chore: Chore) {
-  @saved.change(it => if edit it.life is some(life) { life.drop_chore(chore) })
-}
+pub fn drop_chore(chore: Chore) { save(:drop_chore(chore)) }
 
 // Lives one year in this keeper's own way. Returns whether they still have the tortoise after it.
 pub fn leave_year_to(keeper: Keeper) -> Bool {
-  @saved.change(it => {
-    if edit it.life is some(life) and life.is_kept_by(keeper) {
-      plan_by_habit(edit life)
-      life.live_year()
-      return life.is_kept_by(keeper)
-    }
-
-    false
-  })
+  save(:leave_year_to(keeper))
+  @life is some(life) and life.is_kept_by(keeper)
 }
 
 pub fn start_over() { @saved.set(Saved {}) }
+
+type Change =
+  | greet(Keeper)
+  | hatch(name: Text, seed: Int)
+  | live_year(date: Int)
+  | add_chore(Chore)
+  | drop_chore(Chore)
+  | leave_year_to(Keeper)
+
+// The claims in app.stet leave no other way to change what's saved, short of starting over.
+fn save(change: Change) { @saved.change(it => it.apply(change)) }
+
+fn Saved.apply(edit self, change: Change) {
+  // She's the same tortoise afterward, and has every year that she had.
+  claim if old @life is some(was) {
+    @life is some(now)
+      and now.name == was.name
+      and now.seed == was.seed
+      and now.years.size >= was.years.size
+      and now.years[..was.years.size] == was.years
+  }
+
+  // A year passes just when it's asked for, by its own date or by its own keeper.
+  claim if old @life is some(was) and @life is some(now) {
+    is_asked = change == :live_year(was.date()) or change == :leave_year_to(was.keeper())
+    now.age() == was.age() + if is_asked and was.age() < 100 { 1 } else { 0 }
+  }
+
+  match change {
+    :greet(keeper) => @greeted = keeper
+    :hatch(name, seed) => if @life is none { @life = Life(name, seed) }
+    :live_year(date) => if edit @life is some(life) and life.date() == date { life.live_year() }
+    :add_chore(chore) => if edit @life is some(life) { _ = life.add_chore(chore) }
+    :drop_chore(chore) => if edit @life is some(life) { life.drop_chore(chore) }
+    :leave_year_to(keeper) => if edit @life is some(life) and life.is_kept_by(keeper) {
+      plan_by_habit(edit life)
+      life.live_year()
+    }
+  }
+}

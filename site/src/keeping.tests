@@ -1,5 +1,5 @@
-import test_tabs { BrowserTab, css }
-import ./helpers { open_with, untended_until }
+import test_tabs { BrowserTab, css, open_tab, wait }
+import ./helpers { open_with, save_of, untended_until }
 
 with test_tabs
 
@@ -19,4 +19,47 @@ test "a save that no keeper could have made is reported, and set aside when a ne
   expect saved_text(tab) == text
   tab.click("Hatch the egg")
   expect tab.stored(:local, "tortoise.unread") == text
+}
+
+fn saved_life(tab: BrowserTab) -> Life {
+  json.decode<Saved>(saved_text(tab)).life else panic("she has hatched")
+}
+
+test "a tab that has missed her hatching doesn't hatch another over her" {
+  tab = open_tab("/")
+  tab.store(:local, "tortoise", save_of(untended_until(1930)), is_heard: false)
+  tab.click("Hatch the egg")
+  expect saved_life(tab) == untended_until(1930) and tab.is_visible("Live 1930")
+}
+
+test "a tab that has missed some years neither loses them nor adds one" {
+  tab = open_with(untended_until(1928))
+  tab.store(:local, "tortoise", save_of(untended_until(1931)), is_heard: false)
+  tab.click(each("Live 1928", "Build a ramp"))
+  wait(10s)
+  expect saved_life(tab).years == untended_until(1931).years and tab.is_visible("Live 1931")
+}
+
+test "two tabs that both leave her to a keeper live just the years that one would" {
+  var alone = untended_until(1935)
+  (first, second) = (open_with(alone), open_tab("/"))
+  first.click("Leave it to Edith till 1939")
+  second.click("Leave it to Edith till 1939")
+  wait(10s)
+  for _ in 1935..=1939 {
+    plan_by_habit(edit alone)
+    alone.live_year()
+  }
+
+  expect saved_life(first) == alone
+}
+
+test "a full browser keeps the years that it has, and a keeper still stops" {
+  tab = open_with(untended_until(1937))
+  tab.set_storage_full(true)
+  tab.click("Leave it to Edith till 1939")
+  wait(10s)
+  expect saved_life(tab) == untended_until(1937)
+  tab.click("Go into the garden")
+  expect tab.is_visible("Leave it to Wilf till 1945")
 }

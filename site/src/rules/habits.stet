@@ -19,6 +19,8 @@ fn would_think_of(keeper: Keeper, chore: Chore, date: Int) -> Bool {
 
 // Spends what is useful of the afternoons that are left, and keeps whatever was planned already.
 pub fn plan_by_habit(edit life: Life) {
+  claim life.years == old life.years and life.name == old life.name and life.seed == old life.seed
+
   loop {
     chores = best_idea(life) else break
     for chore in chores { _ = life.add_chore(chore) }
