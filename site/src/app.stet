@@ -10,8 +10,8 @@ import ./views/running_head { RunningHead }
 import ./views/visit { Visit }
 
 // Nothing on the page can lose a year of hers, unless someone has agreed to part with her.
-claim never uses Storage.set except [keeping.save, keeping.start_over]
-claim before keeping.start_over() { dialog.confirm returned true }
+claim never uses Storage.set except [keeping.save]
+claim before keeping.save(change) { change is not :part_with(_) or dialog.confirm returned true }
 
 // She's on the cover, so that there's a whole shell to read before one's own has grown.
 const elder = century_by_habit("Old Mab", 2)
@@ -20,7 +20,7 @@ view Page() {
   <main class="book light">
     if keeping.life is some(life) {
       <div class="left-page">
-        <RunningHead name={life.name}/>
+        <RunningHead name={life.name} seed={life.seed}/>
         if life.is_complete() { <Ending life={life}/> } else { <Visit life={life}/> }
       </div>
       <Reader name={life.name} years={life.years}/>

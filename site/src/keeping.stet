@@ -32,7 +32,9 @@ pub fn leave_year_to(keeper: Keeper) -> Bool {
   @life is some(life) and life.is_kept_by(keeper)
 }
 
-pub fn start_over() { @saved.set(Saved {}) }
+// The seed is that of the tortoise who was named in the question, since another tab may have
+// hatched a new one while it was being asked.
+pub fn part_with(seed: Int) { save(:part_with(seed)) }
 
 type Change =
   | greet(Keeper)
@@ -41,18 +43,18 @@ type Change =
   | add_chore(Chore)
   | drop_chore(Chore)
   | leave_year_to(Keeper)
+  | part_with(seed: Int)
 
-// The claims in app.stet leave no other way to change what's saved, short of starting over.
+// The claims in app.stet leave no other way to change what's saved.
 fn save(change: Change) { @saved.change(it => it.apply(change)) }
 
 fn Saved.apply(edit self, change: Change) {
-  // She's the same tortoise afterward, and has every year that she had.
   claim if old @life is some(was) {
-    @life is some(now)
-      and now.name == was.name
-      and now.seed == was.seed
-      and now.years.size >= was.years.size
-      and now.years[..was.years.size] == was.years
+    if change == :part_with(was.seed) {
+      @life is none
+    } else {
+      @life is some(now) and carries_on(was, now)
+    }
   }
 
   // A year passes just when it's asked for, by its own date or by its own keeper.
@@ -71,5 +73,14 @@ fn Saved.apply(edit self, change: Change) {
       plan_by_habit(edit life)
       life.live_year()
     }
+    :part_with(seed) => if @life?.seed == seed { self = Saved {} }
   }
+}
+
+// She's the same tortoise, and has every year that she had.
+spec fn carries_on(was: Life, now: Life) -> Bool {
+  now.name == was.name
+    and now.seed == was.seed
+    and now.years.size >= was.years.size
+    and now.years[..was.years.size] == was.years
 }

@@ -63,3 +63,14 @@ test "a full browser keeps the years that it has, and a keeper still stops" {
   tab.click("Go into the garden")
   expect tab.is_visible("Leave it to Wilf till 1945")
 }
+
+test "a goodbye to one tortoise doesn't erase another that has hatched since" {
+  tab = open_with(untended_until(1930))
+  tab.click("Start over")
+  var pebble = Life("Pebble", 2)
+  pebble.live_year()
+  tab.store(:local, "tortoise", save_of(pebble), is_heard: each(true, false))
+  expect tab.is_visible("Part with Tansy?")
+  tab.click("Say goodbye")
+  expect saved_life(tab) == pebble
+}

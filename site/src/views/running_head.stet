@@ -3,10 +3,10 @@ import ../keeping
 import ../passing
 import ./letters { Help }
 
-pub view RunningHead(name: Str) {
+pub view RunningHead(name: Str, seed: Int) {
   var shows_help = false
 
-  action start_over() {
+  action start_over(her_seed: Int) {
     skip if running
 
     passing.take_over()
@@ -18,14 +18,14 @@ pub view RunningHead(name: Str) {
       decline: "Keep her",
       is_destructive: true,
     ) {
-      keeping.start_over()
+      keeping.part_with(her_seed)
     }
   }
 
   <header class="running-head">
     <h1>"Written on the Shell"</h1>
     <button class="ghost small" on.click={@shows_help = true}>"Help"</button>
-    <button class="ghost small" on.click={start_over()}>"Start over"</button>
+    <button class="ghost small" on.click={start_over(seed)}>"Start over"</button>
   </header>
   if @shows_help { <Help on.close={@shows_help = false}/> }
 }
