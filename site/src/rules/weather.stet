@@ -80,3 +80,12 @@ fn draw_weather(year: Int, seed: Int) -> Weather {
 
 expect weather_in(1976, each(0..20)).summer == :dry
 expect Set.of(List.filled_by(20, seed => weather_in(1930, seed))).size > 10
+
+test "every life has the winters, droughts and floods that the diary remembers" (seed: Int) {
+  for year in [1940, 1947, 1962, 2010] { expect weather_in(year, seed).winter == :hard }
+  for year in [1976, 2003, 2022] {
+    expect weather_in(year, seed) is Weather { spring: :dry, summer: :dry, .. }
+  }
+
+  for year in [1960, 2000] { expect weather_in(year, seed).floods() }
+}
