@@ -78,3 +78,35 @@ test "a flood is foretold, and then takes the footbridge" {
   life.live_year()
   expect open_with(life).texts(css(".plan")) == ["The flood took the footbridge."]
 }
+
+test "the almanac and the seed packets go by this year's own weather" {
+  tab = open_with(untended_until(1933))
+  expect tab.texts(css(".season strong"))
+    == ["cold spring", "dry summer", "fair autumn", "hard winter"]
+  expect tab.texts(css(".season small"))[..3] == [15, 45, 35].map(it => "She can walk {it} yards")
+  tab.click("Sundial bed")
+  expect tab.texts(css(".clover .figures b")) == ["3", "1", "3"]
+}
+
+test "once she's been moved, staying there is free and going back takes an afternoon" {
+  var life = untended_until(1932)
+  expect life.add_chore(:move_to(:cellar))
+  life.live_year()
+  tab = open_with(life)
+  tab.click(css(".season.winter"))
+  expect tab.is_visible("A hard winter is coming")
+  expect tab.texts(css(".choice span"))
+    == ["She'd sleep badly", "She'd sleep fitfully", "She'd sleep soundly"]
+  tab.click("The leaf pile")
+  expect tab.is_visible("Sleeps badly in the leaf pile") and tab.count(css(".spent")) == 1
+  tab.click(css(".season.winter"))
+  tab.click("The apple cellar")
+  expect tab.is_visible("Sleeps soundly in the apple cellar") and tab.count(css(".spent")) == 0
+}
+
+test "a crossing that wears out isn't blamed on a flood" {
+  var life = untended_until(1927)
+  expect life.add_chore(:build(:ramp))
+  for _ in 0..16 { life.live_year() }
+  expect open_with(life).texts(css(".plan")) == ["The ramp has worn out."]
+}
