@@ -18,3 +18,17 @@ test "a hatchling's daybook says why it's empty" {
   tab.click("Daybook")
   expect tab.is_visible("Nothing is written yet. Live a year first.")
 }
+
+test "each row has its own year's keeper, sleep and slant, and the ring that's shown is marked" {
+  var life = untended_until(1940)
+  expect life.add_chore(:plant(:doorstep, :strawberries))
+  life.live_year()
+  tab = open_with(life)
+  tab.resize(1360, 1400)
+  tab.click("Daybook")
+
+  // A meal of 7 after a bare year is a spread of 7 and a lurch of 3, of which 3 are forgiven.
+  expect tab.texts(css(".daybook td"))[13 * 6..]
+    == ["1940", "Wilf", "badly", "7/30", "0.10 mm", "7"]
+  expect tab.texts(css(".daybook [aria-current]")) == ["1940"]
+}

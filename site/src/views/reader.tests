@@ -110,3 +110,48 @@ test "each keeper's name on the strip starts under their first band" {
     expect (tab.bounding_box(css(".reigns span:nth-of-type({i + 1})")).x - band.x).abs() <= 2
   }
 }
+
+test "a ring brings back its own keeper's portrait, its own summer and its own winter" {
+  tab = open_with(untended_until(1942))
+  tab.hover(css(".plate:nth-child(3) [data-ring='14']"))
+  expect tab.texts(css(".memory h3")) == ["1940 · Wilf Harker, evacuee"]
+  expect tab.texts(css(".memory li"))[3] == "hard winter: Slept badly in the leaf pile"
+
+  // That's the color of Wilf's jersey, and then of Edith's dress.
+  expect tab.count(css(".snapshot.sky-wet [fill='hsl(8 42% 42%)']")) == 1
+  tab.hover(css(".plate:nth-child(3) [data-ring='13']"))
+  expect tab.count(css(".snapshot.sky-fair [fill='hsl(275 42% 42%)']")) == 1
+}
+
+test "a ring has the same color and the same mark from above, from the side and on the strip" {
+  tab = open_with(untended_until(1938))
+  fills = List.filled_by(12, ring => {
+    tab.attribute(css(".plate:first-child [data-ring='{ring}']"), "fill") else panic("it's painted")
+  })
+
+  tab.click("From the side")
+  for ring, fill in fills {
+    expect tab.count(css(".stage [data-ring='{ring}'][fill='{fill}']")) == 26
+  }
+
+  // The browser gives a style's color as rgb, so this compares which rings match, as 8 and 10 do.
+  on_strip = List.filled_by(12, ring => {
+    style = tab.attribute(css(".bands span:nth-child({ring + 1})"), "style") else ""
+    Text(style.cut_text("background-color").1 else panic("it's painted"))
+  })
+
+  expect fills[8] == fills[10]
+    and on_strip.map(it => on_strip.find(it)) == fills.map(it => fills.find(it))
+
+  tab.click("Earlier ring")
+  expect tab.count(css(".lit")) == 26 and tab.count(css(".lit[data-ring='10']")) == 26
+  expect tab.count(css(".bands .current")) == 1 and tab.count(css(".current:nth-child(11)")) == 1
+}
+
+test "a new year turns the page from an old ring to its own" {
+  tab = open_with(untended_until(1930))
+  tab.click("Earlier ring")
+  tab.click("Live 1930")
+  tab.click("Skip ahead")
+  expect tab.attribute("Ring", "aria-valuetext") == "1930, Edith Marlowe"
+}
