@@ -56,6 +56,17 @@ test "that holds for the most lopsided shells too" {
   expect_joined(List.filled(100, Year { ..Life("Tansy", 1).outlook(), band, steepness: 25 }))
 }
 
+test "the four peaks on her near flank are painted last, so the plates behind can't hide them" {
+  plates = terraces(years_with([9; 30]), 30)
+  heights = plates.map(plate => summit([plate], 30))
+
+  // They're halfway up the dome, between the rim and the spine.
+  (rim, flank) = (heights[11..22], heights[22..])
+  for height in flank {
+    expect rim.all(it => it < height) and heights[..11].any(it => it > height)
+  }
+}
+
 test "a steep year raises the older rings, and moves no later ring" {
   (even, uneven) = (terraces(years_with([0, 0, 0]), 1), terraces(years_with([0, 9, 0]), 1))
   for i, plate in even { expect uneven[i][..2] == plate[..2] }
