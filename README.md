@@ -25,32 +25,68 @@ is a growing year. The book ends at a hundred rings.
 
 ## The rules
 
-The proofs are about the code in site/src/rules, for calls that return. They don't show that the
-search for a route ends, or that sizes far beyond a tortoise's don't overflow. All that's drawn or
-saved is only tested.
+The proofs are about site/src/rules and keeping.stet, for calls that return. They don't show that
+nothing panics, or that sizes far beyond a tortoise's don't overflow. All that's drawn is only
+tested, by reading back the page's markup. So are the figures for days, crops, crossings and keepers:
+rules/model.tests has its own copy of them, and compares whole centuries of random care.
 
 **Each year adds exactly one band to every plate, and later care never rewrites it.**
 - Proved: until the century ends, living a year adds just one record. Nothing that can be done to a
   life changes an earlier record. A band moves every edge of every plate outward, and the size that a
-  ring is drawn from doesn't depend on later years. For the same sleep, more food makes more horn.
-- Only tested: each drawn ring lies inside the next, and from above it has the same outline and color
-  sixty years on. From the side, old rings bend with the dome and are lifted by later steep ones.
+  ring is drawn from doesn't depend on later years.
+- Proved of every change that the page saves: she's the same tortoise afterward, with every year that
+  she had, and she gains one just when that year was asked for. The one exception is parting with
+  her, which needs a yes in a dialog and erases only the tortoise with the seed that it names. The
+  compiler checks that only `keeping.save` writes to storage.
+- Only tested: that `save`, which is one line, stores the changed value, and that stale or busy tabs
+  lose no years. Browsers have no lock on storage, so of two saves within a few milliseconds of each
+  other, one may be lost.
+- Only tested: each drawn ring lies inside the next, even a hairline on the rim, and from above it has
+  the same outline and color sixty years on. From the side, old rings bend with the dome and are
+  lifted by later steep ones.
 
 **Neighboring plates stay joined without overlapping.**
 - Proved, at every size: two plates' facing edges lie on one line with a plate on each side, and every
   spot belongs to a plate or to the air round the rim, so there are no gaps.
 - Only tested: finding the corners from those edges, which uses floats, and that each plate keeps the
   very neighbors that it hatched with, however lopsided the shell gets.
+- Only tested: the plates that the page draws meet at every seam, from above and from the side. Their
+  edges don't overlap from above, or on the flank that faces you. Peaks do hide what's behind them.
 
 **The tortoise chooses the best food that she can reach before the day cools.**
-- Proved: her meal is at the end of a walk that's within the day's range, and no walk within it ends
-  at a better bed. A walk can take just those paths that aren't missing a crossing. A year records
-  the meals that were chosen in this way.
-- Only tested: how long each day is, how good each crop is, and how chores and the years change the
-  garden.
+- Proved: her meal is a bed's own crop, at the end of a walk that's within the day's range. No walk
+  within it ends at a better bed, or sooner at one as good. A walk can take just those paths that
+  aren't missing a crossing, and the search for one always ends. A year records the meals that were
+  chosen in this way, for her age and each season's sky.
+- Proved: the walk that's handed to the picture leads to that meal, within the range, and takes no
+  missing crossing. A cold day is shorter than a wet one, a wet than a fair and a fair than a dry.
+  Under the same sky, summer's is the longest. She walks farthest from 12 to 84.
+- Only tested: just how long each day is, how fast she walks, how good each crop is, how chores and
+  the years change the garden, and that the picture follows the walk.
 
-It's also proved that adding a chore never takes a keeper past their afternoons, and that every kind
-of winter has a shelter in which she sleeps soundly.
+**Good seasons leave wide bands, and uneven care alters the dome.**
+- Proved: a band comes from its own year's meals and sleep, and for the same sleep, more food makes
+  more horn. Its slant comes from those meals and the ones of the year just before. Three equal meals
+  that add up to last year's lie flat. A band is raised if two seasons are 4 marks apart, or the year
+  is 8 from the last.
+- Only tested: just how steep a band is, and the peaks that are drawn from that.
+
+**A ring brings back its year and the person responsible, who had only so many afternoons.**
+- Proved: the years run on from 1927, and each names the keeper of its date. No year's chores, nor the
+  plan for the next, take more than their keeper's afternoons, or decide one bed, crossing or
+  shelter twice.
+- Only tested: each keeper's dates and afternoons, what a chore costs, that one is accepted whenever
+  there's time, and that touching a ring shows its own year.
+
+**A save that breaks the rules isn't read.**
+- Checked each time that one is read: what's proved of the years and the plan just above, and that no
+  band is wider or steeper than any care could make it. The cover then says that she can't be read,
+  and hatching a new egg sets the old text aside under `tortoise.unread`.
+- Proved: every life that the page makes passes those checks. Its trip through JSON is only tested.
+- Not checked: that a saved band follows from its saved meals and weather. It's taken as written, so
+  that a change to the rules can't rewrite it.
+
+It's also proved that every kind of winter has a shelter in which she sleeps soundly.
 
 ## The code
 
