@@ -74,3 +74,32 @@ test "a goodbye to one tortoise doesn't erase another that has hatched since" {
   tab.click("Say goodbye")
   expect saved_life(tab) == pebble
 }
+
+test "a keeper who was left with one tortoise doesn't go on with another that has hatched since" {
+  tab = open_with(untended_until(1927))
+  tab.click("Leave it to Edith till 1939")
+  wait(1s)
+  pebble = Life("Pebble", 2)
+  tab.store(:local, "tortoise", save_of(pebble), is_heard: each(true, false))
+  wait(10s)
+  expect saved_life(tab) == pebble and tab.is_visible("Leave it to Edith till 1939")
+}
+
+test "a tab that still shows the last tortoise doesn't live or plan the new one's year" {
+  tab = open_with(untended_until(1927))
+  pebble = Life("Pebble", 2)
+  tab.store(:local, "tortoise", save_of(pebble), is_heard: false)
+  tab.click(each("Live 1927", "Build a ramp"))
+  wait(10s)
+  expect saved_life(tab) == pebble and tab.has_text(css(".caption"), "Pebble")
+}
+
+test "a crop that's chosen for a year that has gone doesn't replace this year's" {
+  tab = open_with(untended_until(1928))
+  var later = untended_until(1931)
+  expect later.add_chore(:plant(:sundial, :sedum))
+  tab.store(:local, "tortoise", save_of(later), is_heard: false)
+  tab.click("Sundial bed")
+  tab.click("Mallow")
+  expect saved_life(tab) == later and tab.texts(css(".plan button")) == ["Sedum by the sundial"]
+}
