@@ -11,7 +11,10 @@ import ./views/visit { Visit }
 
 // Nothing on the page can lose a year of hers, unless someone has agreed to part with her.
 claim never uses Storage.set except [keeping.save]
-claim before keeping.save(change) { change is not :part_with(_) or dialog.confirm returned true }
+
+claim before keeping.save(change) {
+  change is not :for_tortoise(_, :part) or dialog.confirm returned true
+}
 
 // She's on the cover, so that there's a whole shell to read before one's own has grown.
 const elder = century_by_habit("Old Mab", 2)
@@ -25,7 +28,7 @@ view Page() {
       </div>
       <Reader name={life.name} years={life.years}/>
       if keeping.has_new_keeper {
-        <Handover keeper={life.keeper()} name={life.name} on.close={keeping.greet(life.keeper())}/>
+        <Handover keeper={life.keeper()} name={life.name} on.close={keeping.greet(life)}/>
       }
     } else {
       <Cover elder_name={elder.name}/>

@@ -14,66 +14,87 @@ pub live life = @saved.value.life
 pub live is_save_unreadable = @saved.is_unreadable
 pub live has_new_keeper = @life is some(life) and @saved.value.greeted != life.keeper()
 
-pub fn greet(keeper: Keeper) { save(:greet(keeper)) }
-
 pub fn hatch(name: Str) { save(:hatch(name, Random.below(1_000_000))) }
 
-// The date is the one that was on the screen, so a year that another tab has lived isn't followed
-// by one that nobody planned.
-pub fn live_year(date: Int) { save(:live_year(date)) }
+// Each of these takes the life that was on the screen, which another tab may have changed since.
+pub fn greet(shown: Life) { save(:for_tortoise(shown.seed, :greet(shown.keeper()))) }
 
-pub fn add_chore(chore: Chore) { save(:add_chore(chore)) }
+pub fn live_year(shown: Life) { save(:for_tortoise(shown.seed, :live_year(shown.date()))) }
 
-pub fn drop_chore(chore: Chore) { save(:drop_chore(chore)) }
-
-// Lives one year in this keeper's own way. Returns whether they still have the tortoise after it.
-pub fn leave_year_to(keeper: Keeper) -> Bool {
-  save(:leave_year_to(keeper))
-  @life is some(life) and life.is_kept_by(keeper)
+pub fn add_chore(shown: Life, chore: Chore) {
+  save(:for_tortoise(shown.seed, :add_chore(shown.date(), chore)))
 }
 
-// The seed is that of the tortoise who was named in the question, since another tab may have
-// hatched a new one while it was being asked.
-pub fn part_with(seed: Int) { save(:part_with(seed)) }
+pub fn drop_chore(shown: Life, chore: Chore) {
+  save(:for_tortoise(shown.seed, :drop_chore(shown.date(), chore)))
+}
 
-type Change =
+// Lives one year in her keeper's own way. Returns whether they still have her after it.
+pub fn leave_year_to_keeper(shown: Life) -> Bool {
+  save(:for_tortoise(shown.seed, :leave_year_to(shown.keeper())))
+  @life is some(life) and life.is_kept_by(shown.keeper())
+}
+
+// The seed is that of the tortoise who was named in the question.
+pub fn part_with(seed: Int) { save(:for_tortoise(seed, :part)) }
+
+// Every tortoise has the same dates and keepers, so a deed has to name her by her seed.
+type Change = hatch(name: Text, seed: Int) | for_tortoise(seed: Int, deed: Deed)
+
+type Deed =
   | greet(Keeper)
-  | hatch(name: Text, seed: Int)
   | live_year(date: Int)
-  | add_chore(Chore)
-  | drop_chore(Chore)
+  | add_chore(date: Int, chore: Chore)
+  | drop_chore(date: Int, chore: Chore)
   | leave_year_to(Keeper)
-  | part_with(seed: Int)
+  | part
 
 // The claims in app.stet leave no other way to change what's saved.
 fn save(change: Change) { @saved.change(it => it.apply(change)) }
 
 fn Saved.apply(edit self, change: Change) {
   claim if old @life is some(was) {
-    if change == :part_with(was.seed) {
+    if change == :for_tortoise(was.seed, :part) {
       @life is none
     } else {
       @life is some(now) and carries_on(was, now)
     }
   }
 
-  // A year passes just when it's asked for, by its own date or by its own keeper.
+  // A year passes just when it's asked for: for her, and by its own date or its own keeper.
   claim if old @life is some(was) and @life is some(now) {
-    is_asked = change == :live_year(was.date()) or change == :leave_year_to(was.keeper())
+    is_asked = change == :for_tortoise(was.seed, :live_year(was.date()))
+      or change == :for_tortoise(was.seed, :leave_year_to(was.keeper()))
     now.age() == was.age() + if is_asked and was.age() < 100 { 1 } else { 0 }
   }
 
+  // What was meant for another tortoise, or for another time in her life, changes nothing at all.
+  claim if change is :for_tortoise(seed, deed) {
+    identical(self, old self)
+      or (old @life is some(was) and was.seed == seed and is_timely(deed, was))
+  }
+
   match change {
-    :greet(keeper) => @greeted = keeper
     :hatch(name, seed) => if @life is none { @life = Life(name, seed) }
-    :live_year(date) => if edit @life is some(life) and life.date() == date { life.live_year() }
-    :add_chore(chore) => if edit @life is some(life) { _ = life.add_chore(chore) }
-    :drop_chore(chore) => if edit @life is some(life) { life.drop_chore(chore) }
-    :leave_year_to(keeper) => if edit @life is some(life) and life.is_kept_by(keeper) {
-      plan_by_habit(edit life)
-      life.live_year()
+    :for_tortoise(seed, deed) => match deed {
+      :greet(keeper) => @greeted = keeper
+      :live_year(date) => if edit @life is some(life) and life.date() == date { life.live_year() }
+      :add_chore(_, chore) => if edit @life is some(life) { _ = life.add_chore(chore) }
+      :drop_chore(_, chore) => if edit @life is some(life) { life.drop_chore(chore) }
+      :leave_year_to(keeper) => if edit @life is some(life) and life.is_kept_by(keeper) {
+        plan_by_habit(edit life)
+        life.live_year()
+      }
+      :part => if @life?.seed == seed { self = Saved {} }
     }
-    :part_with(seed) => if @life?.seed == seed { self = Saved {} }
+  }
+}
+
+spec fn is_timely(deed: Deed, life: Life) -> Bool {
+  match deed {
+    :live_year(date) | :add_chore(date, _) | :drop_chore(date, _) => date == life.date()
+    :greet(keeper) | :leave_year_to(keeper) => keeper == life.keeper()
+    :part => true
   }
 }
 

@@ -1,6 +1,6 @@
 // Time as it passes on the screen. A year is saved only once it has played out, or been skipped.
 import ./keeping
-import ./rules/keepers { Keeper }
+import ./rules/life { Life }
 import ./rules/weather { Season }
 
 const walk_ms = 1100.0
@@ -14,7 +14,7 @@ pub var season: Season? = :spring
 // The share of her walk that's behind her.
 pub var walked = 1.0
 
-pub live is_busy = watch_year.running or leave_to.running
+pub live is_busy = watch_year.running or leave_to_keeper.running
 
 live showing = (keeping.life?.seed, keeping.life?.date())
 
@@ -28,7 +28,7 @@ task greet_each_year {
 
 pub fn show(season: Season?) { (@season, @walked) = (season, 1.0) }
 
-pub action watch_year(date: Int) {
+pub action watch_year(life: Life) {
   skip if running
 
   for season in Season.all {
@@ -39,7 +39,7 @@ pub action watch_year(date: Int) {
 
   show(none)
   await sleep(winter_time)
-  keeping.live_year(date)
+  keeping.live_year(life)
 }
 
 fn walk() {
@@ -51,18 +51,18 @@ fn walk() {
   }
 }
 
-pub action leave_to(keeper: Keeper) {
+pub action leave_to_keeper(life: Life) {
   skip if running
 
   loop {
     await sleep(time_per_hurried_year)
-    if not keeping.leave_year_to(keeper) { return }
+    if not keeping.leave_year_to_keeper(life) { return }
   }
 }
 
 // Goes back to planning. A year that was still playing out hasn't happened.
 pub fn take_over() {
   watch_year.stop()
-  leave_to.stop()
+  leave_to_keeper.stop()
   show(:spring)
 }

@@ -46,8 +46,8 @@ pub view CrossingMarker(crossing: Crossing, life: Life, years_left: Int?) {
   live chore = Chore.build(crossing)
 
   fn toggle() {
-    if life.plan.has(@chore) { return keeping.drop_chore(@chore) }
-    if life.has_time_for(@chore) { return keeping.add_chore(@chore) }
+    if life.plan.has(@chore) { return keeping.drop_chore(life, @chore) }
+    if life.has_time_for(@chore) { return keeping.add_chore(life, @chore) }
     needed = life.keeper().cost(@chore).with_noun("afternoon", "afternoons")
     toasts.show(
       "A {crossing.label} takes {needed}, and {life.keeper().first_name} has {life.afternoons_left()} to spare."

@@ -38,7 +38,7 @@ pub view SeedPicker(life: Life, bed: Bed, on.close) {
           plant={plant}
           in_reach={@in_reach}
           on.choose={
-            keeping.add_chore(:plant(bed, plant))
+            keeping.add_chore(life, :plant(bed, plant))
             on.close()
           }
         />
@@ -79,9 +79,9 @@ pub view ShelterPicker(life: Life, on.close) {
 
   fn choose(shelter: Shelter) {
     if shelter == @usual {
-      keeping.drop_chore(:move_to(shelter))
+      keeping.drop_chore(life, :move_to(shelter))
     } else {
-      keeping.add_chore(:move_to(shelter))
+      keeping.add_chore(life, :move_to(shelter))
     }
 
     on.close()

@@ -11,7 +11,7 @@ pub view Plan(life: Life) {
       <button
         class="small"
         aria-label="Cancel {name_chore(chore)}"
-        on.click={keeping.drop_chore(chore)}
+        on.click={keeping.drop_chore(life, chore)}
       >
         {name_chore(chore)}
         <Icon name={icons.x}/>

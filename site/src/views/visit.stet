@@ -13,7 +13,6 @@ import ./almanac { Almanac }
 import ./garden_map { GardenMap }
 import ./pickers { SeedPicker, ShelterPicker }
 import ./plan { Plan }
-import ../rules/keepers { Keeper }
 
 type Picking = nothing | crop(Bed) | shelter
 
@@ -42,7 +41,7 @@ pub view Visit(life: Life) {
     </div>
     <footer>
       <ComingBand outlook={@outlook}/>
-      <TimeButtons date={life.date()} keeper={life.keeper()}/>
+      <TimeButtons life={life}/>
     </footer>
   </section>
   match @picking {
@@ -66,25 +65,27 @@ view ComingBand(outlook: Year) {
 }
 
 // These change their words while time passes, and aren't replaced, so that they keep the focus.
-view TimeButtons(date: Int, keeper: Keeper) {
+view TimeButtons(life: Life) {
   live is_watching = passing.watch_year.running
-  live is_hurrying = passing.leave_to.running
+  live is_hurrying = passing.leave_to_keeper.running
 
-  <button on.click={if passing.is_busy { passing.take_over() } else { passing.leave_to(keeper) }}>
+  <button
+    on.click={if passing.is_busy { passing.take_over() } else { passing.leave_to_keeper(life) }}
+  >
     if @is_watching {
       "Wait, not yet"
     } else if @is_hurrying {
       "Take over again"
     } else {
-      "Leave it to {keeper.first_name} till {keeper.until}"
+      "Leave it to {life.keeper().first_name} till {life.keeper().until}"
     }
   </button>
   <button
     class="primary"
     disabled={@is_hurrying}
-    on.click={if @is_watching { keeping.live_year(date) } else { passing.watch_year(date) }}
+    on.click={if @is_watching { keeping.live_year(life) } else { passing.watch_year(life) }}
   >
-    if @is_watching { "Skip ahead" } else { "Live {date}" }
+    if @is_watching { "Skip ahead" } else { "Live {life.date()}" }
   </button>
 }
 
