@@ -32,7 +32,7 @@ pub fn drop_chore(shown: Life, chore: Chore) {
 // Lives one year in her keeper's own way. Returns whether they still have her after it.
 pub fn leave_year_to_keeper(shown: Life) -> Bool {
   save(:for_tortoise(shown.seed, :leave_year_to(shown.keeper())))
-  @life is some(life) and life.is_kept_by(shown.keeper())
+  @life is some(life) and life.seed == shown.seed and life.is_kept_by(shown.keeper())
 }
 
 // The seed is that of the tortoise who was named in the question.
@@ -76,16 +76,18 @@ fn Saved.apply(edit self, change: Change) {
 
   match change {
     :hatch(name, seed) => if @life is none { @life = Life(name, seed) }
-    :for_tortoise(seed, deed) => match deed {
-      :greet(keeper) => @greeted = keeper
-      :live_year(date) => if edit @life is some(life) and life.date() == date { life.live_year() }
-      :add_chore(_, chore) => if edit @life is some(life) { _ = life.add_chore(chore) }
-      :drop_chore(_, chore) => if edit @life is some(life) { life.drop_chore(chore) }
-      :leave_year_to(keeper) => if edit @life is some(life) and life.is_kept_by(keeper) {
-        plan_by_habit(edit life)
-        life.live_year()
+    :for_tortoise(seed, deed) => if edit @life is some(life) and life.seed == seed {
+      match deed {
+        :greet(keeper) => if life.keeper() == keeper { @greeted = keeper }
+        :live_year(date) => if life.date() == date { life.live_year() }
+        :add_chore(date, chore) => if life.date() == date { _ = life.add_chore(chore) }
+        :drop_chore(date, chore) => if life.date() == date { life.drop_chore(chore) }
+        :leave_year_to(keeper) => if life.is_kept_by(keeper) {
+          plan_by_habit(edit life)
+          life.live_year()
+        }
+        :part => self = Saved {}
       }
-      :part => if @life?.seed == seed { self = Saved {} }
     }
   }
 }
