@@ -1,4 +1,4 @@
-import test_tabs { css, open_tab, wait }
+import test_tabs { becomes_true, css, open_tab, wait }
 import ./helpers { open_with, untended_until }
 
 with test_tabs
@@ -71,4 +71,26 @@ test "you can take over from a keeper at any year" {
   tab.click("Take over again")
   wait(10s)
   expect tab.is_visible("Live 1929")
+}
+
+test "a double click that calls off a year doesn't leave her to the keeper" {
+  tab = open_with(untended_until(1927))
+  tab.click("Live 1927")
+  wait(1s)
+  tab.double_click("Wait, not yet")
+  wait(10s)
+  expect tab.texts(css("hgroup h2")) == ["1927"]
+}
+
+test "nor does a press that's let go just after the year has ended" {
+  tab = open_with(untended_until(1927))
+  tab.click("Live 1927")
+  expect becomes_true(10s, () => tab.count(css(".garden.in-winter")) == 1)
+  wait(600ms)
+  tab.hover("Wait, not yet")
+  tab.pointer_down()
+  wait(400ms)
+  tab.pointer_up()
+  wait(10s)
+  expect tab.texts(css("hgroup h2")) == ["1928"]
 }
