@@ -1,5 +1,5 @@
-import test_tabs { becomes_true, css, open_tab, wait }
-import ./helpers { open_with, untended_until }
+import test_tabs { BrowserTab, becomes_true, css, open_tab, wait }
+import ./helpers { open_with, save_of, untended_until }
 
 with test_tabs
 
@@ -83,7 +83,9 @@ test "a double click that calls off a year doesn't leave her to the keeper" {
 }
 
 test "nor does a press that's let go just after the year has ended" {
+  set_time_limit(120s)
   tab = open_with(untended_until(1927))
+  tab.set_frame_rate(10)
   tab.click("Live 1927")
   expect becomes_true(10s, () => tab.count(css(".garden.in-winter")) == 1)
   wait(600ms)
@@ -93,4 +95,33 @@ test "nor does a press that's let go just after the year has ended" {
   tab.pointer_up()
   wait(10s)
   expect tab.texts(css("hgroup h2")) == ["1928"]
+}
+
+type Stop = called_off | skipped | played_out | taken_over | lived_in_another_tab
+
+fn start_and_stop(tab: BrowserTab, stop: Stop) {
+  tab.click(if stop == :taken_over { "Leave it to Edith till 1939" } else { "Live 1927" })
+  wait(1s)
+  match stop {
+    :called_off => tab.click("Wait, not yet")
+    :skipped => tab.click("Skip ahead")
+    :played_out => expect becomes_true(10s, () => tab.is_visible("Live 1928"))
+    :taken_over => tab.click("Take over again")
+    :lived_in_another_tab => tab.store(:local, "tortoise", save_of(untended_until(1928)))
+  }
+}
+
+// Half a second is as slow as a double click gets.
+test "however time stops, neither button starts it for half a second, and both do after a second" {
+  set_time_limit(120s)
+  tab = open_with(untended_until(1927))
+  tab.set_frame_rate(10)
+  start_and_stop(tab, Stop.all[each(0..Stop.all.size)])
+  stopped_at = tab.texts(css("hgroup h2"))
+  tab.focus(css("footer button:nth-of-type({each(1, 2)})"))
+  delay = each(0ms, 500ms, 1s)
+  wait(delay)
+  tab.press("enter")
+  wait(10s)
+  expect (tab.texts(css("hgroup h2")) == stopped_at) == (delay < 1s)
 }
