@@ -7,6 +7,7 @@ const walk_ms = 1100.0
 const mealtime = 400ms
 const winter_time = 900ms
 const time_per_hurried_year = 450ms
+const settling_time = 750ms
 
 // The season that the garden shows, where none is winter.
 pub var season: Season? = :spring
@@ -15,6 +16,18 @@ pub var season: Season? = :spring
 pub var walked = 1.0
 
 pub live is_busy = watch_year.running or leave_to_keeper.running
+
+// The buttons that stop time turn back into the ones that start it, and no year can be taken back.
+// So they rest for a moment, in case of a double click or a press that comes too late.
+var is_ready = true
+pub live is_settling = not @is_ready and not @is_busy
+
+task settle {
+  restart on @is_busy
+
+  if not @is_busy { await sleep(settling_time) }
+  @is_ready = not @is_busy
+}
 
 live showing = (keeping.life?.seed, keeping.life?.date())
 
@@ -31,6 +44,7 @@ pub fn show(season: Season?) { (@season, @walked) = (season, 1.0) }
 pub action watch_year(life: Life) {
   skip if running
 
+  if not @is_ready { return }
   for season in Season.all {
     show(season)
     if not Window.matches_media("(prefers-reduced-motion: reduce)") { await walk() }
@@ -54,6 +68,7 @@ fn walk() {
 pub action leave_to_keeper(life: Life) {
   skip if running
 
+  if not @is_ready { return }
   loop {
     await sleep(time_per_hurried_year)
     if not keeping.leave_year_to_keeper(life) { return }

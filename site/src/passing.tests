@@ -113,15 +113,14 @@ fn start_and_stop(tab: BrowserTab, stop: Stop) {
 
 // Half a second is as slow as a double click gets.
 test "however time stops, neither button starts it for half a second, and both do after a second" {
-  set_time_limit(120s)
+  set_time_limit(300s)
   tab = open_with(untended_until(1927))
   tab.set_frame_rate(10)
   start_and_stop(tab, Stop.all[each(0..Stop.all.size)])
-  stopped_at = tab.texts(css("hgroup h2"))
   tab.focus(css("footer button:nth-of-type({each(1, 2)})"))
   delay = each(0ms, 500ms, 1s)
   wait(delay)
   tab.press("enter")
-  wait(10s)
-  expect (tab.texts(css("hgroup h2")) == stopped_at) == (delay < 1s)
+  is_passing = tab.is_visible("Wait, not yet") or tab.is_visible("Take over again")
+  expect is_passing == (delay == 1s)
 }

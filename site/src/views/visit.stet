@@ -70,6 +70,7 @@ view TimeButtons(life: Life) {
   live is_hurrying = passing.leave_to_keeper.running
 
   <button
+    aria-disabled={passing.is_settling}
     on.click={if passing.is_busy { passing.take_over() } else { passing.leave_to_keeper(life) }}
   >
     if @is_watching {
@@ -83,6 +84,7 @@ view TimeButtons(life: Life) {
   <button
     class="primary"
     disabled={@is_hurrying}
+    aria-disabled={passing.is_settling}
     on.click={if @is_watching { keeping.live_year(life) } else { passing.watch_year(life) }}
   >
     if @is_watching { "Skip ahead" } else { "Live {life.date()}" }
