@@ -155,3 +155,15 @@ test "a new year turns the page from an old ring to its own" {
   tab.click("Skip ahead")
   expect tab.attribute("Ring", "aria-valuetext") == "1930, Edith Marlowe"
 }
+
+test "the middle of Wilf's first hairline brings back Wilf, and not the year inside it" {
+  tab = open_with(untended_until(1942))
+  tab.resize(1600, 1100)
+  for _ in 0..3 { tab.click("Zoom in") }
+  edges = [13, 14].map(it => tab.bounding_box(css(".plate:nth-child(3) [data-ring='{it}']")))
+  stage = tab.bounding_box(css(".stage"))
+  middle = (edges[0].x + edges[0].width + edges[1].x + edges[1].width) / 2.0
+  tab.finger_down(css(".stage"), middle - stage.x, stage.height / 2.0)
+  tab.finger_up()
+  expect tab.texts(css(".memory h3")) == ["1940 · Wilf Harker, evacuee"]
+}
