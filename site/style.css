@@ -40,6 +40,8 @@ body { background: var(--cloth); color: var(--ink) }
 .ring { stroke: #2a140599; stroke-width: 0.045; stroke-linejoin: round; cursor: pointer }
 .ring:first-child { stroke: #24130a; stroke-width: 1.1; vector-effect: non-scaling-stroke }
 .ring.lit { fill: #f0ffff; stroke: #f0ffff; stroke-width: 2; vector-effect: non-scaling-stroke }
+/* The line round a ring is wider than a hairline, and would take the touches meant for one. */
+.tortoise .ring { pointer-events: fill }
 .figurine { pointer-events: none }
 .figurine .ring:first-child { stroke-width: 0.7 }
 .seam, .marked { pointer-events: none; stroke-linejoin: round; vector-effect: non-scaling-stroke }
