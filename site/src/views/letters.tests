@@ -1,4 +1,4 @@
-import test_tabs { css, wait }
+import test_tabs { css, open_tab, wait }
 import ../helpers { open_with, untended_until }
 
 with test_tabs
@@ -21,4 +21,11 @@ test "the advice can be read again" {
   expect tab.is_visible("Be steady.")
   tab.press("escape")
   expect not tab.is_visible("Be steady.")
+}
+
+test "on a small phone, the first note opens at the keeper's name" {
+  tab = open_tab("/")
+  tab.resize(360, 560)
+  tab.click("Hatch the egg")
+  expect tab.bounding_box(css("dialog h2")).y > tab.bounding_box(css("dialog")).y
 }
