@@ -59,3 +59,21 @@ test "no run of random clicks breaks the page" {
   set_time_limit(300s)
   open_with(untended_until(each(1927, 1945, 2026))).run_random_steps(80)
 }
+
+test "every dialog opens at its heading, on a phone that's held either way" {
+  set_time_limit(120s)
+  tab = open_with(untended_until(1939))
+  (width, height) = each((360, 560), (640, 300))
+  tab.resize(width, height)
+  for way_in in [
+    ["Help"],
+    ["Sundial bed"],
+    ["Shelter"],
+    ["Start over"],
+    ["Live 1939", "Skip ahead"],
+  ] {
+    for label in way_in { tab.click(label) }
+    expect tab.bounding_box(css("dialog h2")).y > tab.bounding_box(css("dialog")).y
+    tab.press("escape")
+  }
+}
