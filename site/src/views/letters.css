@@ -1,5 +1,6 @@
 .letter { width: min(34rem, 100vw - 1rem); max-width: none; background: var(--paper); color: var(--ink) }
 .introduction { display: flex; align-items: center; gap: 1rem; --cameo-size: 5.5rem }
+[tabindex="-1"] { outline: none }
 h2 { margin: 0; font-size: 1.6rem; font-weight: 400; line-height: 1.1 }
 small { color: var(--faded); font-size: 1rem; font-style: italic }
 p, li { color: var(--ink); line-height: 1.3 }

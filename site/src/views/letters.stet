@@ -1,4 +1,5 @@
-// The dialogs that introduce each keeper, and explain how a tortoise is kept.
+// The dialogs that introduce each keeper, and explain how a tortoise is kept. Each opens with the
+// focus at its top, or a short window would scroll down to its only button.
 import widgets/dialog
 import ../art/portraits { Cameo }
 import ../rules/keepers { Keeper }
@@ -6,7 +7,7 @@ import ../story/cast { calling, character_of, note_for, signature_for }
 
 pub view Handover(keeper: Keeper, name: Str, on.close) {
   <dialog.AlertDialog class="letter" aria-label="A new keeper" on.close={on.close()}>
-    <div class="introduction">
+    <div class="introduction" tabindex="-1" autofocus>
       <Cameo keeper={keeper}/>
       <div>
         <small>"In {keeper.from}, {name} passes to"</small>
@@ -26,7 +27,7 @@ pub view Handover(keeper: Keeper, name: Str, on.close) {
 
 pub view Help(on.close) {
   <dialog.Dialog class="letter" aria-label="How to keep a tortoise" on.close={on.close()}>
-    <h2>"How to keep a tortoise"</h2>
+    <h2 tabindex="-1" autofocus>"How to keep a tortoise"</h2>
     <Advice/>
     <p>
       "Spring's food swells the front of her shell, summer's the flanks and autumn's the back. "
