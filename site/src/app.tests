@@ -1,5 +1,6 @@
 import test_tabs { css, open_tab, wait }
 import ./helpers { open_with, untended_until }
+import ./rules/life { Life }
 
 with test_tabs
 
@@ -76,4 +77,24 @@ test "every dialog opens at its heading, on a phone that's held either way" {
     expect tab.bounding_box(css("dialog h2")).y > tab.bounding_box(css("dialog")).y
     tab.press("escape")
   }
+}
+
+test "the widest name that can be typed fits a phone, wherever it's shown" {
+  set_time_limit(120s)
+  date = each(1927, 1939, 2026)
+  var life = Life("W".repeat(20), 1)
+  while life.date() < date { life.live_year() }
+  tab = open_with(life)
+  tab.resize(360, 640)
+  expect not tab.overflows_horizontally(css("html"))
+  for way_in in ["Meadow bed", "Start over"] {
+    tab.click(way_in)
+    expect not tab.overflows_horizontally(css("dialog"))
+    tab.press("escape")
+  }
+
+  // That leads to an ordinary year, to Wilf's note and to the ending.
+  tab.click("Live {date}")
+  tab.click("Skip ahead")
+  expect not tab.overflows_horizontally(css("html, dialog"))
 }
