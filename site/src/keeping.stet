@@ -74,6 +74,17 @@ fn Saved.apply(edit self, change: Change) {
       or (old @life is some(was) and was.seed == seed and is_timely(deed, was))
   }
 
+  // A chore for this very year is taken whenever there's time for it, and can always be cancelled.
+  claim if old @life is some(was) and @life is some(now) and change is :for_tortoise(seed, deed) {
+    if seed == was.seed and is_timely(deed, was) {
+      match deed {
+        :add_chore(_, chore) => if was.has_time_for(chore) { now.plan.has(chore) }
+        :drop_chore(_, chore) => not now.plan.has(chore)
+        else => true
+      }
+    }
+  }
+
   match change {
     :hatch(name, seed) => if @life is none { @life = Life(name, seed) }
     :for_tortoise(seed, deed) => if edit @life is some(life) and life.seed == seed {

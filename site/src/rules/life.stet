@@ -107,6 +107,7 @@ pub fn Life.add_chore(edit self, chore: Chore) -> Bool {
   }
 
   claim @years == old @years
+  claim every other in old @plan { clashes(chore, other) or @plan.has(other) }
 
   if not @has_time_for(chore) { return false }
   @plan = @plan_with(chore)
@@ -159,6 +160,17 @@ pub fn Life.outlook(self) -> Year { @year_in(@garden()) }
 
 pub fn Life.live_year(edit self) {
   claim @years == if old @is_complete() { old @years } else { old @years + [old @outlook()] }
+
+  // The chores that a year names are the ones that fed and sheltered her, and none is done twice.
+  claim if not old @is_complete() {
+    year = @years[old @years.size]
+    tended = garden_after(old @years).after(year.chores)
+    year.chores == old @plan
+      and year.shelter == tended.shelter
+      and every season: Season { year.meals.during(season) == tended.meal(old @day(season)) }
+  }
+
+  claim @plan.is_empty()
 
   if @is_complete() { return }
   @years.push(@outlook())
