@@ -10,11 +10,23 @@ been tried only in Chromium.
     stet prove          # proves the claims
     stet test           # runs the tests, some of them in Chromium
 
+## Open questions
+
+- **Should she outlast a crash?** A browser that's killed can lose its last minute of saves, and so
+  her newest rings. `area: :unsent` would keep them, but it doesn't see the saves that people have
+  now, and `stet check` doesn't warn of that. They'd have to be moved across.
+- **Should a saved band be checked against its meals?** Today a save that's edited by hand can show a
+  feast beside a narrow band. A check would refuse that, but also every old save once the rules change.
+- **Should Help stop the clock?** Today the years go on behind it, and "Take over again" can't be
+  reached until it's closed.
+- **Should dragging a magnified shell keep the chosen ring?** Today it chooses the one that's grabbed.
+
 ## How to use it
 
 - **Spend the keeper's afternoons.** Touch a bed to plant it, a crossing to build it, or the shelter
   to move her. The four season cards show just how the year would go.
 - **Live the year,** or leave her to the keeper, who has habits of their own, until the next one comes.
+  Once time stops, both buttons rest for a moment, so that a stray press can't start it again.
 - **Read the shell.** Touch a ring, zoom in, drag along the strip or sort the daybook. Good years are
   wide and golden. Spring's food swells the front, summer's the flanks and autumn's the back, and
   uneven care raises peaks that show from the side.
@@ -36,11 +48,12 @@ rules/model.tests has its own copy of them, and compares whole centuries of rand
   ring is drawn from doesn't depend on later years.
 - Proved of every change that the page saves: she's the same tortoise afterward, with every year that
   she had, and she gains one just when that year was asked for. The one exception is parting with
-  her, which needs a yes in a dialog and erases only the tortoise with the seed that it names. The
-  compiler checks that only `keeping.save` writes to storage.
-- Only tested: that `save`, which is one line, stores the changed value, and that stale or busy tabs
-  lose no years. Browsers have no lock on storage, so of two saves within a few milliseconds of each
-  other, one may be lost.
+  her, which needs a yes in a dialog. A change that names another tortoise, or a year or a keeper
+  that has gone, does nothing. Tortoises are told apart by their seeds, of which there are a million.
+  The compiler checks that only `keeping.save` writes to storage.
+- Only tested: that each button names the tortoise and the year that were on the screen, that `save`,
+  which is one line, stores the changed value, and that stale or busy tabs lose no years. Browsers
+  have no lock on storage, so of two saves within a few milliseconds of each other, one may be lost.
 - Only tested: each drawn ring lies inside the next, even a hairline on the rim, and from above it has
   the same outline and color sixty years on. From the side, old rings bend with the dome and are
   lifted by later steep ones.
@@ -57,7 +70,7 @@ rules/model.tests has its own copy of them, and compares whole centuries of rand
 - Proved: her meal is a bed's own crop, at the end of a walk that's within the day's range. No walk
   within it ends at a better bed, or sooner at one as good. A walk can take just those paths that
   aren't missing a crossing, and the search for one always ends. A year records the meals that were
-  chosen in this way, for her age and each season's sky.
+  chosen in this way, for her age and each season's sky, in the garden as that year's chores left it.
 - Proved: the walk that's handed to the picture leads to that meal, within the range, and takes no
   missing crossing. A cold day is shorter than a wet one, a wet than a fair and a fair than a dry.
   Under the same sky, summer's is the longest. She walks farthest from 12 to 84.
@@ -75,13 +88,17 @@ rules/model.tests has its own copy of them, and compares whole centuries of rand
 - Proved: the years run on from 1927, and each names the keeper of its date. No year's chores, nor the
   plan for the next, take more than their keeper's afternoons, or decide one bed, crossing or
   shelter twice.
-- Only tested: each keeper's dates and afternoons, what a chore costs, that one is accepted whenever
-  there's time, and that touching a ring shows its own year.
+- Proved: a new chore displaces only one for the same bed, crossing or shelter. A year names the
+  chores that were planned for it, and the next starts with none.
+- Only tested: each keeper's dates and afternoons, what a chore costs and whether there's time for it,
+  that a keeper who's left to it keeps your plan, and that touching a ring shows its own year, even a
+  hairline.
 
 **A save that breaks the rules isn't read.**
 - Checked each time that one is read: what's proved of the years and the plan just above, and that no
   band is wider or steeper than any care could make it. The cover then says that she can't be read,
-  and hatching a new egg sets the old text aside under `tortoise.unread`.
+  and hatching a new egg sets the old text aside under `tortoise.unread`. A tab that's already open
+  goes on with the tortoise that it has, and sets the text aside at its next save without a word.
 - Proved: every life that the page makes passes those checks. Its trip through JSON is only tested.
 - Not checked: that a saved band follows from its saved meals and weather. It's taken as written, so
   that a change to the rules can't rewrite it.
