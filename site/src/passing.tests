@@ -124,3 +124,30 @@ test "however time stops, neither button starts it for half a second, and both d
   is_passing = tab.is_visible("Wait, not yet") or tab.is_visible("Take over again")
   expect is_passing == (delay == 1s)
 }
+
+fn ring_count(tab: BrowserTab) -> Int { tab.count(css(".plate:first-child .ring")) - 1 }
+
+test "opening Help takes over from a keeper, and closing it doesn't hand her back" {
+  tab = open_with(untended_until(1946))
+  tab.click("Leave it to Arthur till 1962")
+  expect becomes_true(10s, () => tab.texts(css("hgroup h2")) == ["1948"])
+  tab.click("Help")
+  wait(10s)
+  expect tab.texts(css("dialog h2")) == ["How to keep a tortoise"]
+  tab.click("Close")
+  wait(10s)
+  expect tab.texts(css("hgroup h2")) == ["1948"] and ring_count(tab) == 21
+  expect tab.is_visible("Leave it to Arthur till 1962")
+}
+
+test "opening Help calls off a year that's playing out, and keeps its plan" {
+  tab = open_with(untended_until(1930))
+  tab.click("Build a ramp")
+  tab.click("Live 1930")
+  wait(500ms)
+  tab.click("Help")
+  wait(10s)
+  tab.click("Close")
+  expect tab.texts(css("hgroup h2")) == ["1930"] and ring_count(tab) == 3
+  expect tab.texts(css(".plan button")) == ["New ramp"]
+}
