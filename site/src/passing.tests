@@ -151,3 +151,27 @@ test "opening Help calls off a year that's playing out, and keeps its plan" {
   expect tab.texts(css("hgroup h2")) == ["1930"] and ring_count(tab) == 3
   expect tab.texts(css(".plan button")) == ["New ramp"]
 }
+
+// The moments run from her first step to just before her first year would have been saved.
+test "whatever opens over the garden, and whenever, no year is lived under it or once it has gone" {
+  set_time_limit(120s)
+  tab = open_with(untended_until(1938))
+  tab.set_frame_rate(10)
+  tab.click("Build a ramp")
+  (start, delay) = each(
+    ("Live 1938", 0ms),
+    ("Live 1938", 3s),
+    ("Live 1938", 5300ms),
+    ("Leave it to Edith till 1939", 0ms),
+    ("Leave it to Edith till 1939", 400ms),
+  )
+  tab.click(start)
+  wait(delay)
+  tab.click(css(".running-head button:nth-of-type({each(1, 2)})"))
+  wait(10s)
+  expect tab.count(css("dialog")) == 1
+  tab.press("escape")
+  wait(10s)
+  expect ring_count(tab) == 11 and tab.texts(css(".plan button")) == ["New ramp"]
+  expect tab.is_visible("Live 1938") and tab.is_visible("Leave it to Edith till 1939")
+}

@@ -6,6 +6,9 @@ import ./letters { Help }
 pub view RunningHead(name: Str, seed: Int) {
   var shows_help = false
 
+  // No year can be taken back, so none may pass while the garden is hidden.
+  tested claim if @shows_help { not passing.is_busy }
+
   action start_over(her_seed: Int) {
     skip if running
 
