@@ -17,8 +17,6 @@ been tried only in Chromium.
   now, and `stet check` doesn't warn of that. They'd have to be moved across.
 - **Should a saved band be checked against its meals?** Today a save that's edited by hand can show a
   feast beside a narrow band. A check would refuse that, but also every old save once the rules change.
-- **Should Help stop the clock?** Today the years go on behind it, and "Take over again" can't be
-  reached until it's closed.
 - **Should dragging a magnified shell keep the chosen ring?** Today it chooses the one that's grabbed.
 
 ## How to use it
@@ -27,6 +25,8 @@ been tried only in Chromium.
   to move her. The four season cards show just how the year would go.
 - **Live the year,** or leave her to the keeper, who has habits of their own, until the next one comes.
   Once time stops, both buttons rest for a moment, so that a stray press can't start it again.
+  Opening Help stops it too, and closing Help leaves it stopped. A year that was still playing out
+  hasn't happened, and its plan stays.
 - **Read the shell.** Touch a ring, zoom in, drag along the strip or sort the daybook. Good years are
   wide and golden. Spring's food swells the front, summer's the flanks and autumn's the back, and
   uneven care raises peaks that show from the side.
@@ -54,6 +54,7 @@ rules/model.tests has its own copy of them, and compares whole centuries of rand
 - Only tested: that each button names the tortoise and the year that were on the screen, that `save`,
   which is one line, stores the changed value, and that stale or busy tabs lose no years. Browsers
   have no lock on storage, so of two saves within a few milliseconds of each other, one may be lost.
+- Only tested: while Help is open in a tab, that tab lives no year.
 - Only tested: each drawn ring lies inside the next, even a hairline on the rim, and from above it has
   the same outline and color sixty years on. From the side, old rings bend with the dome and are
   lifted by later steep ones.

@@ -175,3 +175,11 @@ test "whatever opens over the garden, and whenever, no year is lived under it or
   expect ring_count(tab) == 11 and tab.texts(css(".plan button")) == ["New ramp"]
   expect tab.is_visible("Live 1938") and tab.is_visible("Leave it to Edith till 1939")
 }
+
+test "opening Help while time stands still leaves the garden in the season that was chosen" {
+  tab = open_with(untended_until(1930))
+  tab.click(css(".season.summer"))
+  tab.click("Help")
+  tab.click("Close")
+  expect tab.count(css(".garden.in-summer")) == 1
+}

@@ -9,6 +9,11 @@ pub view RunningHead(name: Str, seed: Int) {
   // No year can be taken back, so none may pass while the garden is hidden.
   tested claim if @shows_help { not passing.is_busy }
 
+  fn open_help() {
+    if passing.is_busy { passing.take_over() }
+    @shows_help = true
+  }
+
   action start_over(her_seed: Int) {
     skip if running
 
@@ -27,7 +32,7 @@ pub view RunningHead(name: Str, seed: Int) {
 
   <header class="running-head">
     <h1>"Written on the Shell"</h1>
-    <button class="ghost small" on.click={@shows_help = true}>"Help"</button>
+    <button class="ghost small" on.click={open_help()}>"Help"</button>
     <button class="ghost small" on.click={start_over(seed)}>"Start over"</button>
   </header>
   if @shows_help { <Help on.close={@shows_help = false}/> }
