@@ -1,4 +1,4 @@
-import test_tabs { BrowserTab, css, open_tab, wait }
+import test_tabs { BrowserTab, css, open_blank_tab, open_tab, wait }
 import ./helpers { open_with, save_of, untended_until }
 
 with test_tabs
@@ -102,4 +102,38 @@ test "a crop that's chosen for a year that has gone doesn't replace this year's"
   tab.click("Sundial bed")
   tab.click("Mallow")
   expect saved_life(tab) == later and tab.texts(css(".plan button")) == ["Sedum by the sundial"]
+}
+
+// Between them, these make every kind of change to a tortoise of 1939 who has a ramp planned.
+const ways_to_change_her: List<List<Text>> = [
+  ["Sundial bed", "Mallow"],
+  ["Cancel New ramp"],
+  ["Live 1939", "Skip ahead"],
+  ["Leave it to Edith till 1939"],
+  ["Leave it to Edith till 1939", "Go into the garden"],
+  ["Start over", "Say goodbye"],
+  ["Start over", "Say goodbye", "Hatch the egg"],
+]
+
+// A killed browser can undo what was saved anywhere but in `:unsent`. test/crash.mjs kills a real
+// one.
+test "whatever was last done to her, the page shows the same after a crash" {
+  set_time_limit(120s)
+  var tansy = untended_until(1939)
+  expect tansy.add_chore(:build(:ramp))
+  tab = open_with(tansy)
+  (at_first, on_disk) = (tab.screen(), tab.stored(:local, "tortoise"))
+  for label in ways_to_change_her[each(0..ways_to_change_her.size)] {
+    tab.click(label)
+    wait(1s)
+  }
+
+  tab.reload()
+  shown = tab.screen()
+  expect shown != at_first
+  tab.close()
+  reopened = open_blank_tab()
+  reopened.store(:local, "tortoise", on_disk)
+  reopened.visit("/")
+  expect reopened.screen() == shown
 }
