@@ -8,15 +8,10 @@ been tried only in Chromium.
 
     stet run --watch    # serves the page, and needs Node 22.15 or later
     stet prove          # proves the claims
-    stet test           # runs the tests, some of them in Chromium
+    stet test --scripts # runs the tests, some of them in Chromium
 
 ## Open questions
 
-- **Should she outlast a crash?** A browser that's killed can lose its last minute of saves, and so
-  her newest rings. `area: :unsent` would keep them, but it doesn't see the saves that people have
-  now, and `stet check` doesn't warn of that. They'd have to be moved across.
-- **Should a saved band be checked against its meals?** Today a save that's edited by hand can show a
-  feast beside a narrow band. A check would refuse that, but also every old save once the rules change.
 - **Should dragging a magnified shell keep the chosen ring?** Today it chooses the one that's grabbed.
 
 ## How to use it
@@ -95,11 +90,20 @@ rules/model.tests has its own copy of them, and compares whole centuries of rand
   that a keeper who's left to it keeps your plan, and that touching a ring shows its own year, even a
   hairline.
 
+**A ring stays through a crash or a new version of the page, until you agree to part with her.**
+- Only tested: what's been saved outlasts a killed browser, and comes back a moment after the page
+  opens. A save that's caught in the very instant may still be lost, and so may a change that's made
+  in that first moment.
+- Only tested: a tortoise that an earlier version saved opens whole, even in a full browser. She moves
+  to the safer storage with the first change that's saved, and until then she's as that version left
+  her. Her old save never overrides later years, or brings her back after a goodbye.
+
 **A save that breaks the rules isn't read.**
 - Checked each time that one is read: what's proved of the years and the plan just above, and that no
   band is wider or steeper than any care could make it. The cover then says that she can't be read,
   and hatching a new egg sets the old text aside under `tortoise.unread`. A tab that's already open
   goes on with the tortoise that it has, and sets the text aside at its next save without a word.
+  An earlier version's save that can't be read is reported in the same way, and is left where it is.
 - Proved: every life that the page makes passes those checks. Its trip through JSON is only tested.
 - Not checked: that a saved band follows from its saved meals and weather. It's taken as written, so
   that a change to the rules can't rewrite it.

@@ -1,6 +1,7 @@
 #!/usr/bin/env node
 // Kills a real browser, and looks at what's left when it's opened again.
 import assert from "node:assert/strict"
+import { readFileSync } from "node:fs"
 import { test } from "node:test"
 import { setTimeout as sleep } from "node:timers/promises"
 import { withBrowser } from "./support/browser.mjs"
@@ -9,6 +10,17 @@ import { withBrowser } from "./support/browser.mjs"
 const rings = browser => browser.run(`[...document.querySelectorAll(".plate:first-child .ring")]
   .slice(0, -1).map(it => it.getAttribute("d") + it.getAttribute("fill"))`)
 
+const shows = (browser, text) => browser.run(`document.body.innerText.includes(${JSON.stringify(text)})`)
+
+// Tansy in 1950, as an earlier version of the page saved her, long enough ago to be on disk.
+async function openOldSave(browser) {
+  const text = readFileSync(new URL("support/old_save.json", import.meta.url), "utf8")
+  await browser.open("/rain.svg")
+  await browser.run(`localStorage.setItem("tortoise", ${JSON.stringify(text)})`)
+  await browser.quit()
+  await browser.open()
+}
+
 async function crash(browser) {
   await sleep(2000)
   await browser.kill()
@@ -16,7 +28,9 @@ async function crash(browser) {
   await sleep(3000) // What the crash took comes back a moment after the page opens.
 }
 
-test("her newest rings outlast a killed browser", { timeout: 120_000 }, () => withBrowser(async browser => {
+const scenario = (title, steps) => test(title, { timeout: 120_000 }, () => withBrowser(steps))
+
+scenario("her newest rings outlast a killed browser", async browser => {
   await browser.open()
   for (const label of ["Hatch the egg", "Go into the garden", "Leave it to Edith till 1939"]) await browser.click(label)
   await browser.until(`document.querySelector("dialog h2")?.textContent == "Wilf Harker, evacuee"`)
@@ -26,4 +40,19 @@ test("her newest rings outlast a killed browser", { timeout: 120_000 }, () => wi
   const left = await rings(browser)
   assert.equal(left.length, 13)
   assert.deepEqual(left, grown)
-}))
+})
+
+// The crash undoes her move, so for a moment the page opens on the old save alone.
+scenario("an old save doesn't override the year that was lived just before a crash", async browser => {
+  await openOldSave(browser)
+  for (const label of ["Live 1950", "Skip ahead"]) await browser.click(label)
+  await crash(browser)
+  assert.ok(await shows(browser, "Tansy, with 24 rings"))
+})
+
+scenario("an old save doesn't undo a goodbye that came just before a crash", async browser => {
+  await openOldSave(browser)
+  for (const label of ["Start over", "Say goodbye"]) await browser.click(label)
+  await crash(browser)
+  assert.ok(await shows(browser, "Hatch the egg"))
+})

@@ -48,8 +48,8 @@ test "a ring is drawn just the same, sixty years on" {
 
 test "a save whose years are out of order is reported, and a new egg can still hatch" {
   tab = open_with(untended_until(1930))
-  saved = tab.stored(:local, "tortoise") else panic("it was just saved")
-  tab.store(:local, "tortoise", saved.replace("1928", "1931"))
+  saved = tab.stored(:unsent, "tortoise") else panic("it was just saved")
+  tab.store(:unsent, "tortoise", saved.replace("1928", "1931"))
   tab.reload()
   expect tab.is_visible("The tortoise that was saved in this browser can't be read.")
   tab.click("Hatch the egg")

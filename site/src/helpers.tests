@@ -1,5 +1,5 @@
 import json
-import test_tabs { BrowserTab, open_blank_tab }
+import test_tabs { BrowserTab, open_tab }
 import ./rules/life { Life }
 import ./rules/plants { Plant }
 
@@ -8,9 +8,10 @@ pub fn save_of(life: Life) -> Text {
 }
 
 pub fn open_with(life: Life) -> BrowserTab {
-  tab = open_blank_tab()
-  tab.store(:local, "tortoise", save_of(life))
-  tab.visit("/")
+  // A test can reach `:unsent` only through a page that's open.
+  tab = open_tab("/")
+  tab.store(:unsent, "tortoise", save_of(life), is_heard: false)
+  tab.reload()
   tab
 }
 

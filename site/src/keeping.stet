@@ -9,10 +9,23 @@ import ./rules/life { Life }
 // `greeted` is the latest keeper whose note has been read.
 data Saved is Json { life: Life? = none, greeted: Keeper? = none }
 
-live saved = storage.slot("tortoise", Saved {})
-pub live life = @saved.value.life
-pub live is_save_unreadable = @saved.is_unreadable
-pub live has_new_keeper = @life is some(life) and @saved.value.greeted != life.keeper()
+// Only `:unsent` outlasts a killed browser. This is none until the first change, and never after,
+// so a goodbye can't be mistaken for a tortoise who has yet to be moved here.
+live new_save = storage.slot<Saved?>("tortoise", none, area: :unsent)
+
+// Where earlier versions of the page kept her. She's read from here until the first change.
+live old_save = storage.slot("tortoise", Saved {})
+
+// A new save that can't be read may have later years, so the old one doesn't stand in for it.
+live inherited = if @new_save.is_unreadable { Saved {} } else { @old_save.value }
+live saved = latest(@new_save.value, @inherited)
+
+pub live life = @saved.life
+
+pub live is_save_unreadable =
+  @new_save.is_unreadable or (@new_save.value is none and @old_save.is_unreadable)
+
+pub live has_new_keeper = @life is some(life) and @saved.greeted != life.keeper()
 
 pub fn hatch(name: Str) { save(:hatch(name, Random.below(1_000_000))) }
 
@@ -50,7 +63,18 @@ type Deed =
   | part
 
 // The claims in app.stet leave no other way to change what's saved.
-fn save(change: Change) { @saved.change(it => it.apply(change)) }
+fn save(change: Change) {
+  @old_save.read_again()
+  earlier = @inherited
+  @new_save.change(it => {
+    var next = latest(it, earlier)
+    next.apply(change)
+    it = next
+  })
+}
+
+// Which of her two saves the page goes by.
+fn latest(newer: Saved?, earlier: Saved) -> Saved { newer else earlier }
 
 fn Saved.apply(edit self, change: Change) {
   claim if old @life is some(was) {

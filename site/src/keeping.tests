@@ -3,7 +3,7 @@ import ./helpers { open_with, save_of, untended_until }
 
 with test_tabs
 
-fn saved_text(tab: BrowserTab) -> Text { tab.stored(:local, "tortoise") else panic("she's saved") }
+fn saved_text(tab: BrowserTab) -> Text { tab.stored(:unsent, "tortoise") else panic("she's saved") }
 
 test "a save that no keeper could have made is reported, and set aside when a new egg hatches" {
   (sound, forged) = each(
@@ -13,12 +13,12 @@ test "a save that no keeper could have made is reported, and set aside when a ne
   )
   tab = open_with(untended_until(1930))
   text = saved_text(tab).replace(sound, forged)
-  tab.store(:local, "tortoise", text)
+  tab.store(:unsent, "tortoise", text)
   tab.reload()
   expect tab.is_visible("The tortoise that was saved in this browser can't be read.")
   expect saved_text(tab) == text
   tab.click("Hatch the egg")
-  expect tab.stored(:local, "tortoise.unread") == text
+  expect tab.stored(:unsent, "tortoise.unread") == text
 }
 
 fn saved_life(tab: BrowserTab) -> Life {
@@ -27,14 +27,14 @@ fn saved_life(tab: BrowserTab) -> Life {
 
 test "a tab that has missed her hatching doesn't hatch another over her" {
   tab = open_tab("/")
-  tab.store(:local, "tortoise", save_of(untended_until(1930)), is_heard: false)
+  tab.store(:unsent, "tortoise", save_of(untended_until(1930)), is_heard: false)
   tab.click("Hatch the egg")
   expect saved_life(tab) == untended_until(1930) and tab.is_visible("Live 1930")
 }
 
 test "a tab that has missed some years neither loses them nor adds one" {
   tab = open_with(untended_until(1928))
-  tab.store(:local, "tortoise", save_of(untended_until(1931)), is_heard: false)
+  tab.store(:unsent, "tortoise", save_of(untended_until(1931)), is_heard: false)
   tab.click(each("Live 1928", "Build a ramp"))
   wait(10s)
   expect saved_life(tab).years == untended_until(1931).years and tab.is_visible("Live 1931")
@@ -69,7 +69,7 @@ test "a goodbye to one tortoise doesn't erase another that has hatched since" {
   tab.click("Start over")
   var pebble = Life("Pebble", 2)
   pebble.live_year()
-  tab.store(:local, "tortoise", save_of(pebble), is_heard: each(true, false))
+  tab.store(:unsent, "tortoise", save_of(pebble), is_heard: each(true, false))
   expect tab.is_visible("Part with Tansy?")
   tab.click("Say goodbye")
   expect saved_life(tab) == pebble
@@ -80,7 +80,7 @@ test "a keeper who was left with one tortoise doesn't go on with another that ha
   tab.click("Leave it to Edith till 1939")
   wait(1s)
   pebble = Life("Pebble", 2)
-  tab.store(:local, "tortoise", save_of(pebble), is_heard: each(true, false))
+  tab.store(:unsent, "tortoise", save_of(pebble), is_heard: each(true, false))
   wait(10s)
   expect saved_life(tab) == pebble and tab.is_visible("Leave it to Edith till 1939")
 }
@@ -88,7 +88,7 @@ test "a keeper who was left with one tortoise doesn't go on with another that ha
 test "a tab that still shows the last tortoise doesn't live or plan the new one's year" {
   tab = open_with(untended_until(1927))
   pebble = Life("Pebble", 2)
-  tab.store(:local, "tortoise", save_of(pebble), is_heard: false)
+  tab.store(:unsent, "tortoise", save_of(pebble), is_heard: false)
   tab.click(each("Live 1927", "Build a ramp"))
   wait(10s)
   expect saved_life(tab) == pebble and tab.has_text(css(".caption"), "Pebble")
@@ -98,7 +98,7 @@ test "a crop that's chosen for a year that has gone doesn't replace this year's"
   tab = open_with(untended_until(1928))
   var later = untended_until(1931)
   expect later.add_chore(:plant(:sundial, :sedum))
-  tab.store(:local, "tortoise", save_of(later), is_heard: false)
+  tab.store(:unsent, "tortoise", save_of(later), is_heard: false)
   tab.click("Sundial bed")
   tab.click("Mallow")
   expect saved_life(tab) == later and tab.texts(css(".plan button")) == ["Sedum by the sundial"]
@@ -121,7 +121,7 @@ test "whatever was last done to her, the page shows the same after a crash" {
   set_time_limit(120s)
   var tansy = untended_until(1939)
   expect tansy.add_chore(:build(:ramp))
-  tab = open_with(tansy)
+  tab = if each(false, true) { open_with_old(save_of(tansy)) } else { open_with(tansy) }
   (at_first, on_disk) = (tab.screen(), tab.stored(:local, "tortoise"))
   for label in ways_to_change_her[each(0..ways_to_change_her.size)] {
     tab.click(label)
@@ -136,4 +136,122 @@ test "whatever was last done to her, the page shows the same after a crash" {
   reopened.store(:local, "tortoise", on_disk)
   reopened.visit("/")
   expect reopened.screen() == shown
+}
+
+// The page itself wrote this, when it still saved in `:local`. It's Tansy in 1950, with Arthur's
+// note read and a ramp planned.
+const old_text: Str = embed "../../test/support/old_save.json"
+const unreadable_notice = "The tortoise that was saved in this browser can't be read."
+
+fn open_with_old(text: Str, is_full: Bool = false) -> BrowserTab {
+  tab = open_blank_tab()
+  tab.store(:local, "tortoise", text)
+  tab.set_storage_full(is_full)
+  tab.visit("/")
+  tab
+}
+
+fn shows_tansy(tab: BrowserTab, date: Int, rings: Int) -> Bool {
+  tab.texts(css("hgroup h2")) == ["{date}"]
+    and tab.has_text(css(".caption"), "Tansy, with {rings} rings")
+}
+
+fn live_at_once(tab: BrowserTab, date: Int) {
+  tab.click("Live {date}")
+  tab.click("Skip ahead")
+  wait(1s)
+}
+
+fn say_goodbye(tab: BrowserTab) {
+  tab.click("Start over")
+  tab.click("Say goodbye")
+}
+
+test "a tortoise from an old save opens whole, lives on, and stays gone after a goodbye" {
+  tab = open_with_old(old_text)
+  expect shows_tansy(tab, 1950, 23) and tab.count(css("dialog")) == 0
+  expect tab.texts(css(".plan button")) == ["New ramp"]
+  live_at_once(tab, 1950)
+  tab.reload()
+  expect shows_tansy(tab, 1951, 24) and tab.count(css("dialog")) == 0
+  var tansy = json.decode<Saved>(old_text).life else panic("she had hatched")
+  tansy.live_year()
+  expect saved_life(tab) == tansy
+  say_goodbye(tab)
+  tab.reload()
+  expect tab.is_visible("Hatch the egg")
+}
+
+test "an old save that's written again neither takes back a year nor undoes a goodbye" {
+  tab = open_with_old(old_text)
+  live_at_once(tab, 1950)
+  tab.store(:local, "tortoise", each(old_text, "broken", save_of(untended_until(1960))))
+  tab.reload()
+  expect shows_tansy(tab, 1951, 24)
+  say_goodbye(tab)
+  tab.store(:local, "tortoise", old_text)
+  tab.reload()
+  expect tab.is_visible("Hatch the egg")
+}
+
+test "an old save that can't be read is reported until a new egg hatches, and is kept for good" {
+  tab = open_with_old("broken")
+  expect tab.is_visible(unreadable_notice)
+  tab.click("Hatch the egg")
+  tab.click("Go into the garden")
+  tab.reload()
+  expect shows_tansy(tab, 1927, 0) and tab.stored(:local, "tortoise") == "broken"
+  say_goodbye(tab)
+  expect not tab.is_visible(unreadable_notice) and tab.stored(:local, "tortoise") == "broken"
+}
+
+test "an old save doesn't stand in for a newer one that can't be read" {
+  tab = open_with_old(old_text)
+  tab.store(:unsent, "tortoise", "broken")
+  tab.reload()
+  expect tab.is_visible(unreadable_notice)
+  tab.click("Hatch the egg")
+  expect shows_tansy(tab, 1927, 0) and tab.stored(:unsent, "tortoise.unread") == "broken"
+}
+
+test "a full browser opens an old save and keeps it, and she moves once there's room" {
+  tab = open_with_old(old_text, is_full: true)
+  expect shows_tansy(tab, 1950, 23)
+  live_at_once(tab, 1950)
+  expect shows_tansy(tab, 1951, 24) and tab.stored(:local, "tortoise") == old_text
+  tab.set_storage_full(false)
+  live_at_once(tab, 1951)
+  tab.reload()
+  expect shows_tansy(tab, 1952, 25)
+}
+
+test "a tab that has missed some years of an old save doesn't lose them in moving her" {
+  tab = open_with_old(save_of(untended_until(1928)))
+  tab.store(:local, "tortoise", save_of(untended_until(1931)), is_heard: false)
+  tab.click("Build a ramp")
+  expect saved_life(tab) == untended_until(1931) and tab.is_visible("Live 1931")
+}
+
+test "a tab that still shows an old save doesn't put it over what another tab has done since" {
+  tab = open_with_old(save_of(untended_until(1928)))
+  since = each(save_of(untended_until(1931)), json.encode(Saved {}))
+  tab.store(:unsent, "tortoise", since, is_heard: false)
+  tab.click("Build a ramp")
+  expect saved_text(tab) == since
+}
+
+test "two tabs that open one old save and both leave her to a keeper agree on every year" {
+  var alone = untended_until(1935)
+  (first, second) = (open_with_old(save_of(alone)), open_tab("/"))
+  first.click("Leave it to Edith till 1939")
+  second.click("Leave it to Edith till 1939")
+  wait(10s)
+  for _ in 1935..=1939 {
+    plan_by_habit(edit alone)
+    alone.live_year()
+  }
+
+  expect saved_life(first) == alone
+    and shows_tansy(first, 1940, 13)
+    and shows_tansy(second, 1940, 13)
 }

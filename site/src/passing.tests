@@ -107,7 +107,7 @@ fn start_and_stop(tab: BrowserTab, stop: Stop) {
     :skipped => tab.click("Skip ahead")
     :played_out => expect becomes_true(10s, () => tab.is_visible("Live 1928"))
     :taken_over => tab.click("Take over again")
-    :lived_in_another_tab => tab.store(:local, "tortoise", save_of(untended_until(1928)))
+    :lived_in_another_tab => tab.store(:unsent, "tortoise", save_of(untended_until(1928)))
   }
 }
 
