@@ -13,7 +13,7 @@ data Saved is Json { life: Life? = none, greeted: Keeper? = none }
 // so a goodbye can't be mistaken for a tortoise who has yet to be moved here.
 live new_save = storage.slot<Saved?>("tortoise", none, area: :unsent)
 
-// Where earlier versions of the page kept her. She's read from here until the first change.
+// Where earlier versions of the page kept her.
 live old_save = storage.slot("tortoise", Saved {})
 
 // A new save that can't be read may have later years, so the old one doesn't stand in for it.
@@ -73,8 +73,33 @@ fn save(change: Change) {
   })
 }
 
-// Which of her two saves the page goes by.
-fn latest(newer: Saved?, earlier: Saved) -> Saved { newer else earlier }
+// Which of her two saves the page goes by. A tab that has been open since an earlier version still
+// writes the old one, so that counts again if it has gone on from every year in the new one.
+fn latest(newer: Saved?, earlier: Saved) -> Saved {
+  claim if newer is none { result == earlier }
+  claim if newer is some(kept) {
+    is_ahead = kept.life is some(was)
+      and earlier.life is some(now)
+      and carries_on(was, now)
+      and now.age() > was.age()
+    result == if is_ahead { earlier } else { kept }
+  }
+
+  // Whatever the old save holds, it takes no year from her, and doesn't bring her back.
+  claim if newer is some(kept) {
+    if kept.life is some(was) {
+      result.life is some(now) and carries_on(was, now)
+    } else {
+      result.life is none
+    }
+  }
+
+  kept = newer else return earlier
+  (some(moved), some(other)) = (kept.life, earlier.life) else return kept
+  is_same_tortoise = other.seed == moved.seed and other.name == moved.name
+  has_gone_on = other.age() > moved.age() and other.years[..moved.age()] == moved.years
+  if is_same_tortoise and has_gone_on { earlier } else { kept }
+}
 
 fn Saved.apply(edit self, change: Change) {
   claim if old @life is some(was) {

@@ -255,3 +255,22 @@ test "two tabs that open one old save and both leave her to a keeper agree on ev
     and shows_tansy(first, 1940, 13)
     and shows_tansy(second, 1940, 13)
 }
+
+test "years that are lived in a tab of the earlier version count, even after she has moved" {
+  tab = open_with_old(save_of(untended_until(1928)))
+  live_at_once(tab, 1928)
+  tab.store(:local, "tortoise", save_of(untended_until(1931)))
+  tab.reload()
+  expect shows_tansy(tab, 1931, 4)
+  live_at_once(tab, 1931)
+  expect saved_life(tab) == untended_until(1932)
+}
+
+test "but not if they'd rewrite a ring that she has grown since" {
+  tab = open_with_old(save_of(untended_until(1928)))
+  tab.click("Build a ramp")
+  live_at_once(tab, 1928)
+  tab.store(:local, "tortoise", save_of(untended_until(1931)))
+  tab.reload()
+  expect shows_tansy(tab, 1929, 2) and tab.has_text(css(".deeds"), "ramp")
+}
