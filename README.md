@@ -96,7 +96,7 @@ rules/model.tests has its own copy of them, and compares whole centuries of rand
   in that first moment.
 - Only tested: a tortoise that an earlier version saved opens whole, even in a full browser. She moves
   to the safer storage with the first change that's saved, and until then she's as that version left
-  her.
+  her. Only a goodbye clears her old save.
 - Proved of the choice between her two saves: the old one never overrides a year in the new one, or
   brings her back after a goodbye. If a tab that's still open on the earlier version has gone on from
   every year in the new save, its years count. Nothing else that it does after her move is taken up.

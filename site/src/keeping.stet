@@ -66,6 +66,9 @@ type Deed =
 fn save(change: Change) {
   @old_save.read_again()
   earlier = @inherited
+
+  // A goodbye clears her old save too, and first, which makes room in a browser that's full.
+  if change is :for_tortoise(_, :part) { @old_save.change(it => it.apply(change)) }
   @new_save.change(it => {
     var next = latest(it, earlier)
     next.apply(change)

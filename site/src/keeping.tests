@@ -274,3 +274,15 @@ test "but not if they'd rewrite a ring that she has grown since" {
   tab.reload()
   expect shows_tansy(tab, 1929, 2) and tab.has_text(css(".deeds"), "ramp")
 }
+
+test "a goodbye clears her old save, and nobody else's" {
+  tab = open_with_old(old_text)
+  if each(false, true) { live_at_once(tab, 1950) }
+  say_goodbye(tab)
+  expect tab.stored(:local, "tortoise") == json.encode(Saved {})
+  tab.click("Hatch the egg")
+  tab.click("Go into the garden")
+  tab.store(:local, "tortoise", save_of(untended_until(1930)))
+  say_goodbye(tab)
+  expect tab.stored(:local, "tortoise") == save_of(untended_until(1930))
+}
