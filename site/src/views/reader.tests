@@ -167,3 +167,15 @@ test "the middle of Wilf's first hairline brings back Wilf, and not the year ins
   tab.finger_up()
   expect tab.texts(css(".memory h3")) == ["1940 · Wilf Harker, evacuee"]
 }
+
+test "dragging a magnified shell to find a band doesn't turn the page from it" {
+  tab = open_tab("/")
+  tab.click("Earlier ring")
+  for _ in 0..2 { tab.click("Zoom in") }
+  tab.point_at(css(".stage"), 250, 150)
+  tab.pointer_down()
+  tab.point_at(css(".stage"), 350, 150)
+  tab.pointer_up()
+  tab.hover(css("h1"))
+  expect tab.attribute("Ring", "aria-valuetext") == "2025, Wren Harker"
+}
