@@ -10,10 +10,6 @@ been tried only in Chromium.
     stet prove          # proves the claims
     stet test --scripts # runs the tests, some of them in Chromium
 
-## Open questions
-
-- **Should dragging a magnified shell keep the chosen ring?** Today it chooses the one that's grabbed.
-
 ## How to use it
 
 - **Spend the keeper's afternoons.** Touch a bed to plant it, a crossing to build it, or the shelter
@@ -24,7 +20,8 @@ been tried only in Chromium.
   hasn't happened, and its plan stays.
 - **Read the shell.** Touch a ring, zoom in, drag along the strip or sort the daybook. Good years are
   wide and golden. Spring's food swells the front, summer's the flanks and autumn's the back, and
-  uneven care raises peaks that show from the side.
+  uneven care raises peaks that show from the side. A click or a tap chooses the ring where it came
+  down, even if it strays by 4 pixels. Dragging or pinching the shell leaves the chosen ring as it was.
 
 A *visit* is one turn, so you can live one year and come back tomorrow, or live them all now. She's
 saved in the browser. She can't die, and even a year of lawn grass leaves a hairline, so every year
@@ -87,8 +84,8 @@ rules/model.tests has its own copy of them, and compares whole centuries of rand
 - Proved: a new chore displaces only one for the same bed, crossing or shelter. A year names the
   chores that were planned for it, and the next starts with none.
 - Only tested: each keeper's dates and afternoons, what a chore costs and whether there's time for it,
-  that a keeper who's left to it keeps your plan, and that touching a ring shows its own year, even a
-  hairline.
+  that a keeper who's left to it keeps your plan, that touching a ring shows its own year, even a
+  hairline, and that a drag or a pinch chooses none.
 
 **A ring stays through a crash or a new version of the page, until you agree to part with her.**
 - Only tested: what's been saved outlasts a killed browser, and comes back a moment after the page
@@ -124,6 +121,6 @@ It's also proved that every kind of winter has a shelter in which she sleeps sou
 | art/, views/ | The pictures, and the parts of the page |
 | keeping.stet, passing.stet | The saved tortoise, and time as it passes on the screen |
 
-The page uses Stet's look, icons, dialog, tabs, toasts, extra/zoomable and extra/data_table. It leaves
-out widgets/tooltips, since the garden's labels have to show on a touch screen, and widgets/shortcuts,
-since its only keys are the arrows on the strip of rings.
+The page uses Stet's look, icons, dialog, tabs, toasts, extra/zoomable, extra/gestures and
+extra/data_table. It leaves out widgets/tooltips, since the garden's labels have to show on a touch
+screen, and widgets/shortcuts, since its only keys are the arrows on the strip of rings.

@@ -7,13 +7,14 @@ import ../shapes/points { closed_path }
 import ../shapes/shell { Extent, extent, heart_of, outline, plate_sites }
 import ../shapes/tints { Coloring, Tint, ring_tints }
 
-// Ring 0 is the hatchling's plate, and ring n is the band from the nth year.
+// Ring 0 is the hatchling's plate, and ring n is the band from the nth year. A finger points at
+// none, since it may have come down to drag.
 pub view FromAbove(
   years: List<Year>,
   coloring: Coloring,
   marked: Int?,
   on.point: Int?,
-  on.touch: Int,
+  on.press: Int,
 ) {
   live sizes = ring_sizes(years)
   live tints = ring_tints(years, coloring)
@@ -43,7 +44,7 @@ pub view FromAbove(
             tints={@tints}
             marked={marked}
             on.point={on.point(value)}
-            on.touch={on.touch(value)}
+            on.press={on.press(value)}
           />
         }
       </g>
@@ -58,7 +59,7 @@ view Plate(
   tints: List<Tint>,
   marked: Int?,
   on.point: Int,
-  on.touch: Int,
+  on.press: Int,
 ) {
   live paths = sizes.map(size => closed_path(outline(size, site)))
   live heart = heart_of(sizes[sizes.size - 1], site)
@@ -71,8 +72,8 @@ view Plate(
         data-ring={ring}
         d={@paths[ring]}
         fill="hsl({tint.hue} {tint.saturation}% {tint.lightness}%)"
-        on.pointerenter={on.point(ring)}
-        on.pointerdown={on.touch(ring)}
+        on.pointerenter={if not event.touch { on.point(ring) }}
+        on.pointerdown={on.press(ring)}
       />
     }
     <path class="seam" d={@paths[@paths.size - 1]} fill="url(#plate-shine)"/>

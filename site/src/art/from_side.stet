@@ -10,7 +10,7 @@ pub view FromSide(
   coloring: Coloring,
   marked: Int?,
   on.point: Int?,
-  on.touch: Int,
+  on.press: Int,
 ) {
   <svg class="tortoise" viewBox="-122 -137 280 196" role="img" aria-label="The shell from the side">
     <Profile
@@ -19,7 +19,7 @@ pub view FromSide(
       coloring={coloring}
       marked={marked}
       on.point={on.point(value)}
-      on.touch={on.touch(value)}
+      on.press={on.press(value)}
     />
   </svg>
 }
@@ -36,7 +36,7 @@ pub view Figurine(years: List<Year>, most_rings: Int = 8) {
       coloring={:horn}
       marked={none}
       on.point={}
-      on.touch={}
+      on.press={}
     />
   </g>
 }
@@ -48,7 +48,7 @@ view Profile(
   coloring: Coloring,
   marked: Int?,
   on.point: Int?,
-  on.touch: Int,
+  on.press: Int,
 ) {
   live shell = extent(ring_sizes(years)[years.size])
   live plates = terraces(years, stride)
@@ -70,8 +70,8 @@ view Profile(
             data-ring={terrace.ring}
             d={terrace.path}
             fill="hsl({tint.hue} {tint.saturation}% {tint.lightness}%)"
-            on.pointerenter={on.point(terrace.ring)}
-            on.pointerdown={on.touch(terrace.ring)}
+            on.pointerenter={if not event.touch { on.point(terrace.ring) }}
+            on.pointerdown={on.press(terrace.ring)}
           />
         }
       </g>

@@ -106,3 +106,29 @@ test "a click or a tap that strays by up to 4 pixels chooses the band where it c
 
   expect ring_shown(tab) == "1940, Wilf Harker"
 }
+
+test "the shell follows a drag for the whole of its length" {
+  set_time_limit(120s)
+  tab = open_with(untended_until(1947))
+  for _ in 0..2 { tab.click("Zoom in") }
+  was_at = tab.bounding_box(css(".stage .tortoise")).x
+  tab.point_at(css(".stage"), 250, 150)
+  tab.pointer_down()
+  for x in [260.0, 300.0, 350.0] { tab.point_at(css(".stage"), x, 150) }
+  tab.pointer_up()
+  expect (tab.bounding_box(css(".stage .tortoise")).x - was_at).round() == 100.0
+}
+
+test "a click that strays over the edge of the glass still chooses its ring" {
+  set_time_limit(120s)
+  tab = open_with(untended_until(1947))
+  for _ in 0..3 { tab.click("Zoom in") }
+  tab.point_at(css(".stage"), 1, 200)
+  pointed_at = ring_shown(tab)
+  expect pointed_at != "1946, Arthur Pell"
+  tab.pointer_down()
+  tab.point_at(css(".stage"), -2, 200)
+  tab.pointer_up()
+  tab.hover(css("h1"))
+  expect ring_shown(tab) == pointed_at
+}
