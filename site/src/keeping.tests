@@ -286,3 +286,16 @@ test "a goodbye clears her old save, and nobody else's" {
   say_goodbye(tab)
   expect tab.stored(:local, "tortoise") == save_of(untended_until(1930))
 }
+
+test "Edith plants the clover that was planned, and then her own violets" {
+  tab = open_with(untended_until(1927))
+  tab.click("Sundial bed")
+  tab.click("Clover")
+  tab.click("Leave it to Edith till 1939")
+  wait(500ms)
+  expect saved_life(tab).years[0].chores == [:plant(:sundial, :clover), :plant(:doorstep, :violets)]
+  expect tab.has_text(
+    css(".deeds"),
+    "Edith planted clover by the sundial and planted violets by the doorstep.",
+  )
+}

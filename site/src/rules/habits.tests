@@ -21,3 +21,23 @@ test "a keeper keeps to what you'd planned, however unwise" {
   plan_by_habit(edit life)
   expect life.plan == [:move_to(:cellar), :plant(:sundial, :strawberries)]
 }
+
+// This looks at the garden itself, so it doesn't rely on the plan's own idea of which chores clash.
+test "any keeper does all of any plan" (age: Age, seed: u16, wishes: List<Chore>) {
+  var life = Life("Tansy", seed)
+  for _ in 0..age { life.live_year() }
+  for chore in wishes { _ = life.add_chore(chore) }
+  planned = copy life.plan
+  plan_by_habit(edit life)
+  expect life.plan[..planned.size] == planned
+  garden = life.garden()
+  for chore in planned {
+    match chore {
+      :plant(bed, plant) => expect garden.crops.get(bed)?.plant == plant
+      :build(crossing) => expect garden.crossings.get(crossing) == crossing.lasts
+      :move_to(shelter) => expect garden.shelter == shelter
+    }
+  }
+}
+
+type Age = Int where 0 <= it < 100
