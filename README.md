@@ -83,9 +83,10 @@ rules/model.tests has its own copy of them, and compares whole centuries of rand
   shelter twice.
 - Proved: a new chore displaces only one for the same bed, crossing or shelter. A year names the
   chores that were planned for it, and the next starts with none.
+- Proved: a keeper who's left to it keeps every chore that you planned, and the year's record names
+  them all. They put nothing else in a bed that you planned, and choose no other shelter.
 - Only tested: each keeper's dates and afternoons, what a chore costs and whether there's time for it,
-  that a keeper who's left to it keeps your plan, that touching a ring shows its own year, even a
-  hairline, and that a drag or a pinch chooses none.
+  that touching a ring shows its own year, even a hairline, and that a drag or a pinch chooses none.
 
 **A ring stays through a crash or a new version of the page, until you agree to part with her.**
 - Only tested: what's been saved outlasts a killed browser, and comes back a moment after the page

@@ -137,6 +137,11 @@ fn Saved.apply(edit self, change: Change) {
     }
   }
 
+  // Whoever lives the year, its record has every chore that was planned for it.
+  claim if old @life is some(was) and @life is some(now) and now.age() > was.age() {
+    every chore in was.plan { now.years[was.age()].chores.has(chore) }
+  }
+
   match change {
     :hatch(name, seed) => if @life is none { @life = Life(name, seed) }
     :for_tortoise(seed, deed) => if edit @life is some(life) and life.seed == seed {

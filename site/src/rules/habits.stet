@@ -20,6 +20,18 @@ fn would_think_of(keeper: Keeper, chore: Chore, date: Int) -> Bool {
 // Spends what is useful of the afternoons that are left, and keeps whatever was planned already.
 pub fn plan_by_habit(edit life: Life) {
   claim life.years == old life.years and life.name == old life.name and life.seed == old life.seed
+  claim every planned in old life.plan { life.plan.has(planned) }
+
+  // Nor is a chore undone by another: what was to go in a bed is all that goes in it, and so on.
+  claim every planned in old life.plan {
+    every chore in life.plan {
+      match (planned, chore) {
+        (:plant(bed, plant), :plant(other_bed, other)) => bed != other_bed or plant == other
+        (:move_to(shelter), :move_to(other)) => shelter == other
+        else => true
+      }
+    }
+  }
 
   loop {
     chores = best_idea(life) else break
@@ -36,6 +48,10 @@ pub fn plan_by_habit(edit life: Life) {
 
 // The chores that would do the most good for each afternoon, if any would do good.
 fn best_idea(life: Life) -> List<Chore>? {
+  claim if result is some(chores) {
+    every chore in chores { not life.has_decided(chore) }
+  }
+
   garden = life.garden()
   as_it_is = promise(life, garden)
   var best: List<Chore>? = none, best_gain = 0
