@@ -6,9 +6,9 @@ one band on every plate of her shell, and touching a band brings back that year 
 It's a web page of HTML and SVG, written in Stet. Stet's pages are experimental, and this one has
 been tried only in Chromium.
 
-    stet run --watch    # serves the page, and needs Node 22.15 or later
-    stet prove          # proves the claims
-    stet test --scripts # runs the tests, some of them in Chromium
+    stet run --watch       # serves the page, and needs Node 22.15 or later
+    stet prove             # proves the claims
+    stet test --scripts    # runs the tests, some of them in Chromium
 
 ## How to use it
 
@@ -43,9 +43,9 @@ rules/model.tests has its own copy of them, and compares whole centuries of rand
   her, which needs a yes in a dialog. A change that names another tortoise, or a year or a keeper
   that has gone, does nothing. Tortoises are told apart by their seeds, of which there are a million.
   The compiler checks that only `keeping.save` writes to storage.
-- Only tested: that each button names the tortoise and the year that were on the screen, that `save`,
-  which is one line, stores the changed value, and that stale or busy tabs lose no years. Browsers
-  have no lock on storage, so of two saves within a few milliseconds of each other, one may be lost.
+- Only tested: that each button names the tortoise and the year that were on the screen, that `save`
+  stores the changed value, and that stale or busy tabs lose no years. Browsers have no lock on
+  storage, so of two saves within a few milliseconds of each other, one may be lost.
 - Only tested: while Help is open in a tab, that tab lives no year.
 - Only tested: each drawn ring lies inside the next, even a hairline on the rim, and from above it has
   the same outline and color sixty years on. From the side, old rings bend with the dome and are
@@ -97,8 +97,8 @@ rules/model.tests has its own copy of them, and compares whole centuries of rand
   her. Only a goodbye clears her old save.
 - Proved of the choice between her two saves: the old one never overrides a year in the new one, or
   brings her back after a goodbye. If a tab that's still open on the earlier version has gone on from
-  every year in the new save, its years count. Nothing else that it does after her move is taken up.
-  That the page reads both saves and goes by this choice is only tested.
+  every year in the new save, its years count. Otherwise what it does after her move is ignored, even
+  a goodbye or a new egg. That the page reads both saves and goes by this choice is only tested.
 
 **A save that breaks the rules isn't read.**
 - Checked each time that one is read: what's proved of the years and the plan just above, and that no
@@ -121,6 +121,8 @@ It's also proved that every kind of winter has a shelter in which she sleeps sou
 | story/ | The keepers' diary and notes, and years put into words |
 | art/, views/ | The pictures, and the parts of the page |
 | keeping.stet, passing.stet | The saved tortoise, and time as it passes on the screen |
+
+test/crash.mjs kills a real Chromium, which it finds on the PATH or by CHROME_PATH.
 
 The page uses Stet's look, icons, dialog, tabs, toasts, extra/zoomable, extra/gestures and
 extra/data_table. It leaves out widgets/tooltips, since the garden's labels have to show on a touch
