@@ -27,6 +27,34 @@ A *visit* is one turn, so you can live one year and come back tomorrow, or live 
 saved in the browser. She can't die, and even a year of lawn grass leaves a hairline, so every year
 is a growing year. The book ends at a hundred rings.
 
+## Instructions for the keepers
+
+"Instructions" opens your list, and stops time as Help does. Writing, reordering and striking out
+lines costs no afternoons. The list is saved with her and passes to each new keeper. A new egg has
+none, and nor has a tortoise that an earlier version saved.
+
+| A line | is due when |
+|-|-|
+| Keep a plant in a bed | the bed is bare, and isn't cut off, counting the crossings planned so far |
+| Keep a crossing standing | the crossing is missing |
+| See that she sleeps soundly | her shelter doesn't suit this winter. It moves her to the one that does |
+
+- Each bed and crossing, and her sleep, has one line at most. A new line goes last, or takes the
+  place of the old one for the same thing.
+- Your own chores come first, and may use every afternoon. Then, going once down the list, each line
+  that's due becomes a chore at this keeper's cost, unless you've a chore for the same thing. One that
+  doesn't fit is passed over. This is worked out afresh whenever the plan or the list changes.
+- Cancelling an instructed chore skips its line for this year only. So does choosing the shelter that
+  she's already in. Writing the line again takes the skip back, and moving it doesn't.
+- "Live" and "Leave it to" both carry the chores out, and the ring tells which were instructed. A
+  keeper's habits get only the afternoons that remain, and leave alone whatever has a line, even a
+  skipped one. A crossing that they build by habit opens a bed to its line from the next year.
+- With "Fetch me if she'd go hungry" on, a keeper who's left to it stops before any year in which,
+  even with their own ideas, some season would have only lawn grass. Their ideas aren't left in its
+  plan. The year in which you press the button is always lived. The switch is off at first, and is
+  saved with her. The notice isn't saved: it names the seasons that would still be hungry as you
+  change the plan, and goes when there are none, or when the year has been lived.
+
 ## The rules
 
 The proofs are about site/src/rules and keeping.stet, for calls that return. They don't show that
