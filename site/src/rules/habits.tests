@@ -1,3 +1,5 @@
+import json
+
 fn mean_band(life: Life, keeper: Keeper) -> Int {
   years = life.years.filter(year => year.keeper == keeper)
   years.sum(year => year.band.total()) / years.size
@@ -41,3 +43,31 @@ test "any keeper does all of any plan" (age: Age, seed: u16, wishes: List<Chore>
 }
 
 type Age = Int where 0 <= it < 100
+
+// Sums up every chore of a century, in order, and every band.
+fn fingerprint(life: Life) -> Int {
+  var sum = 0
+  for year in life.years {
+    for byte in json.encode(year).bytes { sum = (sum * 31 + byte) % 1_000_000_007 }
+  }
+
+  sum
+}
+
+// These figures were taken before there were instructions.
+test "with no lines, keepers do just what they always did, with or without chores of your own" {
+  set_time_limit(120s)
+  var meddled = Life("Tansy", 7)
+  for age in 0..100 {
+    if age % 3 == 0 {
+      _ = meddled.add_chore(:plant(Bed.all[age % 5], Plant.all[age % 4]))
+    }
+
+    if age % 7 == 0 { _ = meddled.add_chore(:build(Crossing.all[age % 4])) }
+    plan_by_habit(edit meddled)
+    meddled.live_year()
+  }
+
+  lives = [century_by_habit("Tansy", 1), century_by_habit("Tansy", 2), meddled]
+  expect lives.map(fingerprint) == [867908282, 183201947, 552698503]
+}
