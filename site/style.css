@@ -28,7 +28,7 @@ body { background: var(--cloth); color: var(--ink) }
 .left-page { display: flex; flex-direction: column; padding: 0.4rem clamp(0.75rem, 2vw, 2rem) 1rem }
 .running-head { display: flex; align-items: center; gap: 0.25rem; color: var(--faded) }
 .running-head h1 { margin: 0 auto 0 0; font-size: 1rem; font-style: italic; font-weight: 400; letter-spacing: 0.02em }
-.left-page button:where(:not(.plain, .primary, .ghost, .small)) { border: 1px solid var(--rule); background: var(--leaf) }
+.left-page button:where(:not(.plain, .primary, .ghost, .small, .lines *)) { border: 1px solid var(--rule); background: var(--leaf) }
 /* Her name may be one word that is wider than a phone. */
 .book :is(blockquote, .introduction, .about, .caption, dialog h2) { overflow-wrap: anywhere }
 .cameo { flex: none; width: var(--cameo-size, 3.5rem); height: auto; border: 2px solid #b79a5c; border-radius: 50% }

@@ -68,6 +68,7 @@ test "every dialog opens at its heading, on a phone that's held either way" {
   tab.resize(width, height)
   for way_in in [
     ["Help"],
+    ["Instructions"],
     ["Sundial bed"],
     ["Shelter"],
     ["Start over"],

@@ -1,6 +1,7 @@
 import json
 import test_tabs { BrowserTab, open_tab }
 import ./rules/life { Life }
+import ./rules/lines { Line }
 import ./rules/plants { Plant }
 
 pub fn save_of(life: Life) -> Text {
@@ -31,4 +32,34 @@ pub fn fed_until(date: Int, plant: Plant) -> Life {
   }
 
   life
+}
+
+// The ticket's first three lines.
+pub const ramp_violets_mallow: List<Line> = [
+  :keep_standing(:ramp),
+  :keep_planted(:rockery, :violets),
+  :keep_planted(:sundial, :mallow),
+]
+
+pub fn instructed(take life: Life, lines: [Line]) -> Life {
+  for line in lines { life.write_line(line) }
+  life
+}
+
+// Fills in the form in the list, which has to be open.
+pub fn write(tab: BrowserTab, line: Line) {
+  match line {
+    :keep_planted(bed, plant) => {
+      tab.type("New line", "Keep a plant in a bed")
+      tab.type("Plant", plant.label)
+      tab.type("Bed", bed.spot)
+    }
+    :keep_standing(crossing) => {
+      tab.type("New line", "Keep a crossing standing")
+      tab.type("Crossing", "The {crossing.label}")
+    }
+    :sleep_soundly => tab.type("New line", "See that she sleeps soundly")
+  }
+
+  tab.click("Write it down")
 }

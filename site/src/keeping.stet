@@ -5,6 +5,7 @@ import ./rules/garden { Chore }
 import ./rules/habits { plan_by_habit }
 import ./rules/keepers { Keeper }
 import ./rules/life { Life }
+import ./rules/lines { Line }
 
 // `greeted` is the latest keeper whose note has been read.
 data Saved is Json { life: Life? = none, greeted: Keeper? = none }
@@ -42,6 +43,15 @@ pub fn drop_chore(shown: Life, chore: Chore) {
   save(:for_tortoise(shown.seed, :drop_chore(shown.date(), chore)))
 }
 
+// The list isn't for any one year, so these name no date.
+pub fn write_line(shown: Life, line: Line) { save(:for_tortoise(shown.seed, :write_line(line))) }
+
+pub fn strike_line(shown: Life, line: Line) { save(:for_tortoise(shown.seed, :strike_line(line))) }
+
+pub fn move_line(shown: Life, line: Line, above: Line?) {
+  save(:for_tortoise(shown.seed, :move_line(line, above)))
+}
+
 // Lives one year in her keeper's own way. Returns whether they still have her after it.
 pub fn leave_year_to_keeper(shown: Life) -> Bool {
   save(:for_tortoise(shown.seed, :leave_year_to(shown.keeper())))
@@ -59,6 +69,9 @@ type Deed =
   | live_year(date: Int)
   | add_chore(date: Int, chore: Chore)
   | drop_chore(date: Int, chore: Chore)
+  | write_line(Line)
+  | strike_line(Line)
+  | move_line(line: Line, above: Line?)
   | leave_year_to(Keeper)
   | part
 
@@ -137,6 +150,16 @@ fn Saved.apply(edit self, change: Change) {
     }
   }
 
+  // Only writing changes the list, so it passes to each new keeper. And writing changes nothing
+  // else.
+  claim if old @life is some(was) and @life is some(now) {
+    if change is :for_tortoise(_, :write_line(_) | :strike_line(_) | :move_line(_, _)) {
+      now.years == was.years and now.plan == was.plan
+    } else {
+      now.lines == was.lines
+    }
+  }
+
   // Whoever lives the year, its record has every chore that was planned for it.
   claim if old @life is some(was) and @life is some(now) and now.age() > was.age() {
     every chore in was.plan { now.years[was.age()].chores.has(chore) }
@@ -150,6 +173,9 @@ fn Saved.apply(edit self, change: Change) {
         :live_year(date) => if life.date() == date { life.live_year() }
         :add_chore(date, chore) => if life.date() == date { _ = life.add_chore(chore) }
         :drop_chore(date, chore) => if life.date() == date { life.drop_chore(chore) }
+        :write_line(line) => life.write_line(line)
+        :strike_line(line) => life.strike_line(line)
+        :move_line(line, above) => life.move_line(line, above)
         :leave_year_to(keeper) => if life.is_kept_by(keeper) {
           plan_by_habit(edit life)
           life.live_year()
@@ -164,7 +190,7 @@ spec fn is_timely(deed: Deed, life: Life) -> Bool {
   match deed {
     :live_year(date) | :add_chore(date, _) | :drop_chore(date, _) => date == life.date()
     :greet(keeper) | :leave_year_to(keeper) => keeper == life.keeper()
-    :part => true
+    :write_line(_) | :strike_line(_) | :move_line(_, _) | :part => true
   }
 }
 

@@ -154,7 +154,7 @@ test "opening Help calls off a year that's playing out, and keeps its plan" {
 
 // The moments run from her first step to just before her first year would have been saved.
 test "whatever opens over the garden, and whenever, no year is lived under it or once it has gone" {
-  set_time_limit(120s)
+  set_time_limit(180s)
   tab = open_with(untended_until(1938))
   tab.set_frame_rate(10)
   tab.click("Build a ramp")
@@ -167,7 +167,7 @@ test "whatever opens over the garden, and whenever, no year is lived under it or
   )
   tab.click(start)
   wait(delay)
-  tab.click(css(".running-head button:nth-of-type({each(1, 2)})"))
+  tab.click(each("Help", "Start over", "Instructions"))
   wait(10s)
   expect tab.count(css("dialog")) == 1
   tab.press("escape")

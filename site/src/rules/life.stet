@@ -3,6 +3,7 @@ import json { Json }
 import ./garden { Chore, Day, Garden }
 import ./growth { Growth, hatchling }
 import ./keepers { Keeper, keeper_in }
+import ./lines { Line, has_no_rivals }
 import ./plates { Site, reach }
 import ./shelters { sleep_in }
 import ./weather { Season, Weather, first_year, weather_in }
@@ -16,6 +17,7 @@ pub type Life {
   pub readonly seed: Int,
   pub readonly years: List<Year> = [],
   pub readonly plan: List<Chore> = [],
+  pub readonly lines: List<Line> = [],
 }
   claim @years.size <= century
   claim every age, year in @years { year.date == first_year + age }
@@ -25,6 +27,7 @@ pub type Life {
   }
   claim can_be_done(@plan, keeper_in(first_year + @years.size))
   claim @years.size < century or @plan.is_empty()
+  claim has_no_rivals(@lines)
   // Later care never rewrites a year.
   claim every method {
     @years.size >= old @years.size and @years[..old @years.size] == old @years
@@ -121,6 +124,43 @@ pub fn Life.drop_chore(edit self, chore: Chore) {
   claim every other in old @plan { clashes(chore, other) or @plan.has(other) }
 
   @plan.retain(other => not clashes(chore, other))
+}
+
+// A new line goes last, or takes the place of the old one for the same thing.
+pub fn Life.write_line(edit self, line: Line) {
+  claim @years == old @years and @plan == old @plan
+  claim @lines
+    == if (old @lines).any(other => other.rivals(line)) {
+      (old @lines).map(other => if other.rivals(line) { line } else { other })
+    } else {
+      old @lines + [line]
+    }
+
+  if @lines.find_where(other => other.rivals(line)) is some(place) {
+    @lines[place] = line
+  } else {
+    @lines.push(line)
+  }
+}
+
+pub fn Life.strike_line(edit self, line: Line) {
+  claim @years == old @years and @plan == old @plan
+  claim @lines == (old @lines).filter(other => other != line)
+
+  @lines.retain(other => other != line)
+}
+
+// Puts a line just above another, or last. Nothing moves if either has been struck out.
+pub fn Life.move_line(edit self, line: Line, above: Line?) {
+  claim @years == old @years and @plan == old @plan
+  claim every other: Line { @lines.has(other) == (old @lines).has(other) }
+
+  from = @lines.find(line) else return
+  var moved = copy @lines
+  _ = moved.remove(from)
+  to = if above is some(next) { moved.find(next) else return } else { moved.size }
+  moved.insert(to, line)
+  @lines = moved
 }
 
 // How this year would go in the given garden.

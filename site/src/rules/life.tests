@@ -54,8 +54,9 @@ test "a tortoise that's left alone still has a hundred bands, and no more" {
   expect not life.add_chore(:build(:ramp))
 }
 
-test "a life reads back as it was saved" (seed: Int, plans: List<List<Chore>>) {
+test "a life reads back as it was saved" (seed: Int, plans: List<List<Chore>>, lines: List<Line>) {
   var life = Life("Tansy", seed)
+  for line in lines { life.write_line(line) }
   for plan in plans {
     life.live_year()
     for chore in plan { _ = life.add_chore(chore) }
@@ -75,7 +76,8 @@ const first_save = `{"name":"Tansy","seed":1,"years":[{"date":1927,"keeper":"edi
   + `"plan":[{"build":"ramp"},{"move_to":"shed"}]}`
 
 test "an old save is still read, even with the widest and steepest band that can grow" {
-  expect json.encode(json.decode<Life>(first_save)) == first_save
+  expect json.encode(json.decode<Life>(first_save))
+    == first_save.replace(`"shed"}]}`, `"shed"}],"lines":[]}`)
   widest = first_save.replace(
     `22,"flank":30,"back":14},"steepness":1`,
     `42,"flank":42,"back":42},"steepness":17`,
@@ -91,6 +93,7 @@ test "a save that no keeper could have made isn't read" {
     (`"plan":[{"build":"ramp"}`, `"plan":[{"move_to":"shed"}`),
     (`"plan":[{"build":"ramp"}`, `"plan":[{"move_to":"cellar"}`),
     (`{"build":"ramp"}],`, `{"plant":["sundial","sedum"]}],`),
+    (`"plan":`, `"lines":["sleep_soundly","sleep_soundly"],"plan":`),
     (`"front":22`, `"front":0`),
     (`"front":22`, `"front":43`),
     (`"flank":30`, `"flank":43`),
@@ -107,4 +110,16 @@ test "a save with a plan for after the century isn't read" {
   saved = json.encode(life)
   expect json.try_decode<Life>(saved) == life
   expect json.try_decode<Life>(saved.replace(`"plan":[]`, `"plan":[{"build":"ramp"}]`)) is none
+}
+
+test "a line that has been struck out or replaced can't be moved, and nothing moves above it" {
+  var life = Life("Tansy", 1)
+  life.write_line(:keep_planted(:rockery, :sedum))
+  life.write_line(:sleep_soundly)
+  written = copy life.lines
+  life.move_line(:keep_planted(:rockery, :violets), none)
+  life.move_line(:sleep_soundly, Line.keep_planted(:rockery, :violets))
+  life.move_line(:sleep_soundly, Line.sleep_soundly)
+  life.strike_line(:keep_planted(:rockery, :violets))
+  expect life.lines == written
 }

@@ -2,6 +2,7 @@
 import ../rules/garden { Chore, Meal }
 import ../rules/growth { Growth }
 import ../rules/life { ring_sizes }
+import ../rules/lines { Line }
 import ../rules/year { Year }
 import ../shapes/shell { band_width, extent }
 
@@ -36,6 +37,14 @@ pub fn name_chore(chore: Chore) -> Text {
     :plant(bed, plant) => "{plant.label} {bed.spot}"
     :build(crossing) => "New {crossing.label}"
     :move_to(shelter) => "Winter in the {shelter.label}"
+  }
+}
+
+pub fn name_line(line: Line) -> Text {
+  match line {
+    :keep_planted(bed, plant) => "Keep {plant.name} {bed.spot}"
+    :keep_standing(crossing) => "Keep the {crossing.label} standing"
+    :sleep_soundly => "See that she sleeps soundly"
   }
 }
 

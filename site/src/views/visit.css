@@ -1,4 +1,4 @@
-.visit { display: grid; grid-template-columns: minmax(0, 1fr); gap: 0.55rem; width: min(100%, max(41rem, (100dvh - 21rem) * 1.6)); margin: auto }
+.visit { display: grid; grid-template-columns: minmax(0, 1fr); gap: 0.55rem; width: min(100%, max(41rem, (100dvh - 23.5rem) * 1.6)); margin: auto }
 header, footer { display: flex; align-items: center; gap: 0.5rem 0.7rem }
 footer { flex-wrap: wrap; justify-content: end }
 hgroup { display: flex; flex-flow: row wrap; align-items: baseline; gap: 0 0.7rem }
@@ -14,6 +14,7 @@ p { margin: 0; line-height: 1.3 }
 .planning { display: grid; gap: 0.55rem }
 footer button { min-width: 12.5rem }
 footer .primary { min-width: 7rem }
+.standing-orders { display: flex; flex-wrap: wrap; align-items: center; justify-content: space-between; gap: 0.3rem 0.5rem }
 
 @media (max-width: 560px) {
   header { font-size: 0.875rem; --cameo-size: 2.75rem }

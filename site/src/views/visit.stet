@@ -11,6 +11,7 @@ import ../story/cast { calling }
 import ../story/telling { tell_band }
 import ./almanac { Almanac }
 import ./garden_map { GardenMap }
+import ./instructions { Instructions }
 import ./pickers { SeedPicker, ShelterPicker }
 import ./plan { Plan }
 
@@ -43,6 +44,9 @@ pub view Visit(life: Life) {
       <ComingBand outlook={@outlook}/>
       <TimeButtons life={life}/>
     </footer>
+    <div class="standing-orders">
+      <Instructions life={life}/>
+    </div>
   </section>
   match @picking {
     :nothing => {}
