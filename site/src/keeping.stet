@@ -2,7 +2,7 @@
 import json { Json }
 import storage
 import ./rules/garden { Chore }
-import ./rules/habits { plan_by_habit }
+import ./rules/habits { live_by_habit }
 import ./rules/keepers { Keeper }
 import ./rules/life { Life }
 import ./rules/lines { Line }
@@ -162,7 +162,10 @@ fn Saved.apply(edit self, change: Change) {
 
   // Whoever lives the year, its record has every chore that was planned for it.
   claim if old @life is some(was) and @life is some(now) and now.age() > was.age() {
-    every chore in was.plan { now.years[was.age()].chores.has(chore) }
+    year = now.years[was.age()]
+    year.instructed == was.instructed()
+      and (every chore in was.plan { year.chores.has(chore) and not year.instructed.has(chore) })
+      and every chore in was.instructed() { year.chores.has(chore) }
   }
 
   match change {
@@ -176,10 +179,7 @@ fn Saved.apply(edit self, change: Change) {
         :write_line(line) => life.write_line(line)
         :strike_line(line) => life.strike_line(line)
         :move_line(line, above) => life.move_line(line, above)
-        :leave_year_to(keeper) => if life.is_kept_by(keeper) {
-          plan_by_habit(edit life)
-          life.live_year()
-        }
+        :leave_year_to(keeper) => if life.is_kept_by(keeper) { live_by_habit(edit life) }
         :part => self = Saved {}
       }
     }

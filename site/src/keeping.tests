@@ -46,10 +46,7 @@ test "two tabs that both leave her to a keeper live just the years that one woul
   first.click("Leave it to Edith till 1939")
   second.click("Leave it to Edith till 1939")
   wait(10s)
-  for _ in 1935..=1939 {
-    plan_by_habit(edit alone)
-    alone.live_year()
-  }
+  for _ in 1935..=1939 { live_by_habit(edit alone) }
 
   expect saved_life(first) == alone
 }
@@ -246,10 +243,7 @@ test "two tabs that open one old save and both leave her to a keeper agree on ev
   first.click("Leave it to Edith till 1939")
   second.click("Leave it to Edith till 1939")
   wait(10s)
-  for _ in 1935..=1939 {
-    plan_by_habit(edit alone)
-    alone.live_year()
-  }
+  for _ in 1935..=1939 { live_by_habit(edit alone) }
 
   expect saved_life(first) == alone
     and shows_tansy(first, 1940, 13)

@@ -1,11 +1,12 @@
 // How each keeper looks after the tortoise when they're left to it.
 import ./garden { Chore, Day, Garden }
 import ./keepers { Keeper }
-import ./life { Life }
+import ./life { Life, can_be_done, cost_of }
 import ./paths { Crossing }
 import ./plants { Bed, Plant }
-import ./shelters { Shelter }
+import ./shelters { Shelter, sleep_in }
 import ./weather { Season }
+import ./year { band_from }
 
 fn would_think_of(keeper: Keeper, chore: Chore, date: Int) -> Bool {
   match keeper {
@@ -17,49 +18,60 @@ fn would_think_of(keeper: Keeper, chore: Chore, date: Int) -> Bool {
   }
 }
 
-// Spends what is useful of the afternoons that are left, and keeps whatever was planned already.
-pub fn plan_by_habit(edit life: Life) {
-  claim life.years == old life.years and life.name == old life.name and life.seed == old life.seed
-  claim every planned in old life.plan { life.plan.has(planned) }
+// What the keeper would add to the plan, in what is useful of the afternoons that are left.
+pub fn ideas_of(life: Life) -> List<Chore> {
+  claim can_be_done(life.chores() + result, life.keeper())
+  claim every chore in result { not life.has_line_for(chore) }
 
-  // Nor is a chore undone by another: what was to go in a bed is all that goes in it, and so on.
-  claim every planned in old life.plan {
-    every chore in life.plan {
+  // No chore is undone by another: what was to go in a bed is all that goes in it, and so on.
+  claim every planned in life.chores() {
+    every chore in result {
       match (planned, chore) {
-        (:plant(bed, plant), :plant(other_bed, other)) => bed != other_bed or plant == other
-        (:move_to(shelter), :move_to(other)) => shelter == other
+        (:plant(bed, _), :plant(other_bed, _)) => bed != other_bed
+        (:move_to(_), :move_to(_)) => false
         else => true
       }
     }
   }
 
+  var planned = life.chores()
+  given = planned.size
   loop {
-    chores = best_idea(life) else break
-    for chore in chores { _ = life.add_chore(chore) }
+    chores = best_idea(life, planned) else break
+    planned.extend(chores)
   }
 
   // A crossing may do nothing for this year, so it gets only the spare time.
+  inherited = life.inherited_garden()
   for crossing in Crossing.all {
     chore = Chore.build(crossing)
-    is_wanted = not life.garden().crossings.has(crossing)
-    if is_wanted and would_think_of(life.keeper(), chore, life.date()) { _ = life.add_chore(chore) }
+    if not inherited.crossings.has(crossing) and would_add(life, planned, [chore]) {
+      planned.push(chore)
+    }
   }
+
+  planned[given..]
+}
+
+// Habits leave alone whatever has a line, whether or not the line is planned this year.
+fn would_add(life: Life, planned: [Chore], chores: [Chore]) -> Bool {
+  keeper = life.keeper()
+  can_be_done(planned + chores, keeper)
+    and chores.all(
+      chore => would_think_of(keeper, chore, life.date()) and not life.has_line_for(chore)
+    )
 }
 
 // The chores that would do the most good for each afternoon, if any would do good.
-fn best_idea(life: Life) -> List<Chore>? {
-  claim if result is some(chores) {
-    every chore in chores { not life.has_decided(chore) }
-  }
+fn best_idea(life: Life, planned: [Chore]) -> List<Chore>? {
+  claim if result is some(chores) { would_add(life, planned, chores) }
 
-  garden = life.garden()
+  garden = life.inherited_garden().after(planned)
   as_it_is = promise(life, garden)
   var best: List<Chore>? = none, best_gain = 0
   for chores in ideas {
-    cost = chores.sum(chore => life.keeper().cost(chore))
-    if cost > life.afternoons_left() or chores.any(chore => life.has_decided(chore)) { continue }
-    if not chores.all(chore => would_think_of(life.keeper(), chore, life.date())) { continue }
-    gain = (promise(life, garden.after(chores)) - as_it_is) / cost
+    if not would_add(life, planned, chores) { continue }
+    gain = (promise(life, garden.after(chores)) - as_it_is) / cost_of(chores, life.keeper())
     if gain > best_gain { (best, best_gain) = (chores, gain) }
   }
 
@@ -68,8 +80,9 @@ fn best_idea(life: Life) -> List<Chore>? {
 
 // A keeper thinks of this year's band, and of the fair years that may follow it.
 fn promise(life: Life, garden: Garden) -> Int {
+  band = band_from(life.meals_in(garden), sleep_in(garden.shelter, life.weather().winter))
   fair_days = Season.all.map(season => Day { season, sky: :fair, age: life.age() })
-  life.year_in(garden).band.total() + 4 * fair_days.sum(day => garden.meal(day)?.goodness else 0)
+  band.total() + 4 * fair_days.sum(day => garden.meal(day)?.goodness else 0)
 }
 
 const ideas: List<List<Chore>> = list_ideas()
@@ -87,13 +100,12 @@ fn list_ideas() -> List<List<Chore>> {
   found
 }
 
+pub fn live_by_habit(edit life: Life) { life.live_year(ideas: ideas_of(life)) }
+
 // A whole life in which every keeper was left to it.
 pub fn century_by_habit(name: Str, seed: Int) -> Life {
   var life = Life(name, seed)
-  while not life.is_complete() {
-    plan_by_habit(edit life)
-    life.live_year()
-  }
+  while not life.is_complete() { live_by_habit(edit life) }
 
   life
 }

@@ -1,4 +1,5 @@
 import json
+import ./lines { Line }
 
 fn mean_band(life: Life, keeper: Keeper) -> Int {
   years = life.years.filter(year => year.keeper == keeper)
@@ -20,19 +21,26 @@ test "the keepers' characters show on the shell, and none spends time that they 
 test "a keeper keeps to what you'd planned, however unwise" {
   var life = Life("Tansy", 1)
   expect life.add_chore(:move_to(:cellar))
-  plan_by_habit(edit life)
-  expect life.plan == [:move_to(:cellar), :plant(:sundial, :strawberries)]
+  live_by_habit(edit life)
+  expect life.years[0].chores == [:move_to(:cellar), :plant(:sundial, :strawberries)]
 }
 
 // This looks at the garden itself, so it doesn't rely on the plan's own idea of which chores clash.
-test "any keeper does all of any plan" (age: Age, seed: u16, wishes: List<Chore>) {
+test "any keeper does all of any plan" (
+  age: Age,
+  seed: u16,
+  wishes: List<Chore>,
+  lines: List<Line>,
+) {
   var life = Life("Tansy", seed)
   for _ in 0..age { life.live_year() }
   for chore in wishes { _ = life.add_chore(chore) }
-  planned = copy life.plan
-  plan_by_habit(edit life)
-  expect life.plan[..planned.size] == planned
-  garden = life.garden()
+  for line in lines { life.write_line(line) }
+  planned = life.chores()
+  inherited = life.inherited_garden()
+  live_by_habit(edit life)
+  expect life.years[age].chores[..planned.size] == planned
+  garden = inherited.after(life.years[age].chores)
   for chore in planned {
     match chore {
       :plant(bed, plant) => expect garden.crops.get(bed)?.plant == plant
@@ -64,10 +72,40 @@ test "with no lines, keepers do just what they always did, with or without chore
     }
 
     if age % 7 == 0 { _ = meddled.add_chore(:build(Crossing.all[age % 4])) }
-    plan_by_habit(edit meddled)
-    meddled.live_year()
+    live_by_habit(edit meddled)
   }
 
   lives = [century_by_habit("Tansy", 1), century_by_habit("Tansy", 2), meddled]
   expect lives.map(fingerprint) == [867908282, 183201947, 552698503]
+}
+
+test "habits leave alone whatever has a line, even one that's skipped, cut off or not due" (
+  age: Age,
+  seed: u16,
+  lines: List<Line>,
+  cancelled: List<Chore>,
+) {
+  var life = Life("Tansy", seed)
+  for _ in 0..age { life.live_year() }
+  for line in lines { life.write_line(line) }
+  for chore in cancelled { life.skip_line_for(chore) }
+  instructed = life.instructed()
+  live_by_habit(edit life)
+  year = life.years[age]
+  expect year.instructed == instructed and year.chores[..instructed.size] == instructed
+  for chore in year.chores[instructed.size..] {
+    match chore {
+      :plant(bed, _) => expect Plant.all.all(plant => not lines.has(:keep_planted(bed, plant)))
+      :build(crossing) => expect not lines.has(:keep_standing(crossing))
+      :move_to(_) => expect not lines.has(:sleep_soundly)
+    }
+  }
+}
+
+test "a bed that a keeper's own crossing opens up waits a year for its line" {
+  var life = Life("Tansy", 1)
+  life.write_line(:keep_planted(:rockery, :violets))
+  while not life.inherited_garden().crossings.has(:ramp) { live_by_habit(edit life) }
+  expect life.years.all(year => year.instructed.is_empty())
+  expect life.instructed() == [:plant(:rockery, :violets)]
 }

@@ -4,6 +4,7 @@ import ./garden { Chore, Day, Garden }
 import ./growth { Growth, hatchling }
 import ./keepers { Keeper, keeper_in }
 import ./lines { Line, has_no_rivals }
+import ./orders { orders_for }
 import ./plates { Site, reach }
 import ./shelters { sleep_in }
 import ./weather { Season, Weather, first_year, weather_in }
@@ -16,8 +17,9 @@ pub type Life {
   pub readonly name: Text,
   pub readonly seed: Int,
   pub readonly years: List<Year> = [],
-  pub readonly plan: List<Chore> = [],
+  pub readonly plan: List<Chore> = [],  // Only your own chores. The rest are worked out afresh.
   pub readonly lines: List<Line> = [],
+  pub readonly skipped: List<Line> = [],  // For this year only.
 }
   claim @years.size <= century
   claim every age, year in @years { year.date == first_year + age }
@@ -28,6 +30,9 @@ pub type Life {
   claim can_be_done(@plan, keeper_in(first_year + @years.size))
   claim @years.size < century or @plan.is_empty()
   claim has_no_rivals(@lines)
+  claim every year in @years {
+    every chore in year.instructed { year.chores.has(chore) }
+  }
   // Later care never rewrites a year.
   claim every method {
     @years.size >= old @years.size and @years[..old @years.size] == old @years
@@ -65,20 +70,25 @@ pub fn garden_after(years: [Year]) -> Garden {
   garden
 }
 
-pub fn Life.garden(self) -> Garden { @inherited_garden().after(@plan) }
+pub fn Life.instructed(self) -> List<Chore> { orders_for(self).chores }
 
-fn cost_of(chores: [Chore], keeper: Keeper) -> Int { chores.sum(chore => keeper.cost(chore)) }
+// All that's planned: your own chores, and then the instructed ones.
+pub fn Life.chores(self) -> List<Chore> { @plan + @instructed() }
 
-fn can_be_done(chores: [Chore], keeper: Keeper) -> Bool {
+pub fn Life.garden(self) -> Garden { @inherited_garden().after(@chores()) }
+
+pub fn cost_of(chores: [Chore], keeper: Keeper) -> Int { chores.sum(chore => keeper.cost(chore)) }
+
+pub fn can_be_done(chores: [Chore], keeper: Keeper) -> Bool {
   cost_of(chores, keeper) <= keeper.afternoons and every later in 0..chores.size {
     every earlier in 0..later { not clashes(chores[earlier], chores[later]) }
   }
 }
 
 pub fn Life.afternoons_left(self) -> Int {
-  claim 0 <= result <= @keeper().afternoons - @plan.size
+  claim 0 <= result <= @keeper().afternoons - @chores().size
 
-  @keeper().afternoons - cost_of(@plan, @keeper())
+  @keeper().afternoons - cost_of(@chores(), @keeper())
 }
 
 // A bed holds one crop and the tortoise sleeps in one place, so a new choice replaces the old.
@@ -90,12 +100,13 @@ fn clashes(a: Chore, b: Chore) -> Bool {
   }
 }
 
-pub fn Life.has_decided(self, chore: Chore) -> Bool { @plan.any(other => clashes(chore, other)) }
+pub fn Life.has_line_for(self, chore: Chore) -> Bool { @lines.any(line => line.is_about(chore)) }
 
 fn Life.plan_with(self, chore: Chore) -> List<Chore> {
   @plan.filter(other => not clashes(chore, other)) + [chore]
 }
 
+// Your own chores may use every afternoon, so the instructed ones don't count here.
 pub fn Life.has_time_for(self, chore: Chore) -> Bool {
   not @is_complete() and cost_of(@plan_with(chore), @keeper()) <= @keeper().afternoons
 }
@@ -141,6 +152,8 @@ pub fn Life.write_line(edit self, line: Line) {
   } else {
     @lines.push(line)
   }
+
+  @skipped.retain(other => not other.rivals(line))
 }
 
 pub fn Life.strike_line(edit self, line: Line) {
@@ -148,6 +161,7 @@ pub fn Life.strike_line(edit self, line: Line) {
   claim @lines == (old @lines).filter(other => other != line)
 
   @lines.retain(other => other != line)
+  @skipped.retain(other => other != line)
 }
 
 // Puts a line just above another, or last. Nothing moves if either has been struck out.
@@ -163,10 +177,30 @@ pub fn Life.move_line(edit self, line: Line, above: Line?) {
   @lines = moved
 }
 
-// How this year would go in the given garden.
-pub fn Life.year_in(self, garden: Garden) -> Year {
-  claim every season: Season { result.meals.during(season) == garden.meal(@day(season)) }
-  claim result.chores == @plan and result.weather == @weather() and result.shelter == garden.shelter
+// Passes over the line for the same thing as this chore, if there is one, for this year only.
+pub fn Life.skip_line_for(edit self, chore: Chore) {
+  claim @years == old @years and @plan == old @plan and @lines == old @lines
+  claim not @instructed().has(chore)
+
+  @skipped = @lines.filter(line => line.is_about(chore) or @skipped.has(line))
+}
+
+pub fn Life.meals_in(self, garden: Garden) -> Meals {
+  claim every season: Season { result.during(season) == garden.meal(@day(season)) }
+
+  Meals {
+    spring: garden.meal(@day(:spring)),
+    summer: garden.meal(@day(:summer)),
+    autumn: garden.meal(@day(:autumn)),
+  }
+}
+
+// How this year would go, with any ideas of the keeper's own added to the plan.
+pub fn Life.outlook(self, ideas: [Chore] = []) -> Year {
+  spec tended = @inherited_garden().after(result.chores)
+  claim every season: Season { result.meals.during(season) == tended.meal(@day(season)) }
+  claim result.chores == @plan + @instructed() + ideas and result.instructed == @instructed()
+  claim result.weather == @weather() and result.shelter == tended.shelter
   claim result.band == band_from(result.meals, result.sleep())
 
   // Care is compared with the year just before, and with no other.
@@ -177,44 +211,43 @@ pub fn Life.year_in(self, garden: Garden) -> Year {
     }
   }
 
-  meals = Meals {
-    spring: garden.meal(@day(:spring)),
-    summer: garden.meal(@day(:summer)),
-    autumn: garden.meal(@day(:autumn)),
-  }
-
+  instructed = @instructed()
+  chores = @plan + instructed + ideas
+  garden = @inherited_garden().after(chores)
+  meals = @meals_in(garden)
   weather = @weather()
   Year {
     date: @date(),
     keeper: @keeper(),
-    chores: @plan,
+    chores,
     weather,
     meals,
     shelter: garden.shelter,
     band: band_from(meals, sleep_in(garden.shelter, weather.winter)),
     steepness: steepness_of(meals, @years.last()?.meals),
+    instructed,
   }
 }
 
-pub fn Life.outlook(self) -> Year { @year_in(@garden()) }
-
-pub fn Life.live_year(edit self) {
-  claim @years == if old @is_complete() { old @years } else { old @years + [old @outlook()] }
+pub fn Life.live_year(edit self, ideas: [Chore] = []) {
+  proved require can_be_done(@chores() + ideas, @keeper())
+  claim @years
+    == if old @is_complete() { old @years } else { old @years + [old @outlook(ideas: ideas)] }
 
   // The chores that a year names are the ones that fed and sheltered her, and none is done twice.
   claim if not old @is_complete() {
     year = @years[old @years.size]
     tended = garden_after(old @years).after(year.chores)
-    year.chores == old @plan
+    year.chores == old @plan + old @instructed() + ideas
+      and year.instructed == old @instructed()
       and year.shelter == tended.shelter
       and every season: Season { year.meals.during(season) == tended.meal(old @day(season)) }
   }
 
-  claim @plan.is_empty()
+  claim @plan.is_empty() and @skipped.is_empty() and @lines == old @lines
 
-  if @is_complete() { return }
-  @years.push(@outlook())
-  @plan = []
+  if not @is_complete() { @years.push(@outlook(ideas: ideas)) }
+  (@plan, @skipped) = ([], [])
 }
 
 // The shell's size at hatching, and then after each year. Ring n of every plate is drawn from the

@@ -77,7 +77,7 @@ const first_save = `{"name":"Tansy","seed":1,"years":[{"date":1927,"keeper":"edi
 
 test "an old save is still read, even with the widest and steepest band that can grow" {
   expect json.encode(json.decode<Life>(first_save))
-    == first_save.replace(`"shed"}]}`, `"shed"}],"lines":[]}`)
+    == first_save.replace(`"shed"}]}`, `"shed"}],"lines":[],"skipped":[]}`)
   widest = first_save.replace(
     `22,"flank":30,"back":14},"steepness":1`,
     `42,"flank":42,"back":42},"steepness":17`,
@@ -94,6 +94,7 @@ test "a save that no keeper could have made isn't read" {
     (`"plan":[{"build":"ramp"}`, `"plan":[{"move_to":"cellar"}`),
     (`{"build":"ramp"}],`, `{"plant":["sundial","sedum"]}],`),
     (`"plan":`, `"lines":["sleep_soundly","sleep_soundly"],"plan":`),
+    (`"steepness":1`, `"steepness":1,"instructed":[{"build":"plank"}]`),
     (`"front":22`, `"front":0`),
     (`"front":22`, `"front":43`),
     (`"flank":30`, `"flank":43`),

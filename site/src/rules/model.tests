@@ -6,13 +6,21 @@ import ./garden { Chore, Meal }
 import ./growth { Growth }
 import ./keepers { Keeper }
 import ./life { Life, ring_sizes }
+import ./lines { Line }
+import ./orders { Verdict, orders_for }
 import ./paths { Crossing }
 import ./plants { Bed, Plant }
 import ./shelters { Shelter }
 import ./weather { Season, Sky, Weather, Winter, weather_in }
 import ./year { Meals, Year }
 
-type Model { seed: Int, years: List<Year> = [], plan: List<Chore> = [] }
+type Model {
+  seed: Int,
+  years: List<Year> = [],
+  plan: List<Chore> = [],
+  lines: List<Line> = [],
+  skipped: Set<Text> = Set(),
+}
 
 table keeper_and_afternoons(date: Int) -> (Keeper, Int) {
   1927..=1939 => (:edith, 3)
@@ -133,11 +141,67 @@ fn Model.meal(self, season: Season, sky: Sky) -> Meal? {
   best
 }
 
+fn topic(line: Line) -> Text {
+  match line {
+    :keep_planted(bed, _) => bed.name
+    :keep_standing(crossing) => crossing.name
+    :sleep_soundly => "shelter"
+  }
+}
+
+fn Model.write_line(edit self, line: Line) {
+  if not @lines.any(other => topic(other) == topic(line)) { @lines.push(line) }
+  @lines = @lines.map(other => if topic(other) == topic(line) { line } else { other })
+  _ = @skipped.swap_remove(topic(line))
+}
+
+fn Model.shelter(self) -> Shelter {
+  if @latest("shelter") is some((:move_to(it), _)) { it } else { Shelter.leaves }
+}
+
+// The chore that a line calls for, if it calls for one.
+fn Model.need(self, line: Line) -> Chore? {
+  match line {
+    :keep_planted(bed, plant) => {
+      is_alive = @latest(bed.name) is some((:plant(_, crop), sown))
+        and @years.size - sown < yields_and_years(crop).1
+      if is_alive { none } else { Chore.plant(bed, plant) }
+    }
+    :keep_standing(crossing) => {
+      is_standing = match crossing {
+        :ramp => @stands(:ramp, 16)
+        :tunnel => @stands(:tunnel, 22)
+        :footbridge => @stands(:footbridge, 14, is_over_water: true)
+        :plank => @stands(:plank, 10, is_over_water: true)
+      }
+
+      if is_standing { none } else { Chore.build(crossing) }
+    }
+    :sleep_soundly => {
+      winter = weather_in(@date(), @seed).winter
+      best = try Shelter.all.max_by(it => quarters_kept(it, winter))
+      if best == @shelter() { none } else { Chore.move_to(best) }
+    }
+  }
+}
+
+// Where the rules keep the two kinds of chore apart, this puts each straight into the plan.
+fn Model.follow(edit self, line: Line) -> Verdict {
+  if @plan.any(chore => subject(chore) == topic(line)) { return :yours }
+  chore = @need(line) else return :not_due
+  if @skipped.has(topic(line)) { return :skipped }
+  if chore is :plant(bed, _) and not @walks().any(walk => walk.0 == bed) { return :cut_off }
+  if @add_chore(chore) { :planned } else { :no_time }
+}
+
 fn marks_for(meals: Meals) -> List<Int> {
   [meals.spring, meals.summer, meals.autumn].map(meal => Int(meal?.goodness else 0))
 }
 
-fn Model.live_year(edit self) {
+fn Model.live_year(edit self) -> List<Verdict> {
+  own = @plan.size
+  var verdicts = List<Verdict>()
+  for line in copy @lines { verdicts.push(@follow(line)) }
   weather = weather_in(@date(), @seed)
   meals = Meals {
     spring: @meal(:spring, weather.spring),
@@ -146,7 +210,7 @@ fn Model.live_year(edit self) {
   }
 
   marks = marks_for(meals)
-  shelter = if @latest("shelter") is some((:move_to(it), _)) { it } else { Shelter.leaves }
+  shelter = @shelter()
   horn = marks.map(mark => 2 + mark * quarters_kept(shelter, weather.winter))
   last_total = @years.last().map(year => marks_for(year.meals).sum()) else marks.sum()
   unevenness = marks.sorted()[2] - marks.sorted()[0] + (marks.sum() - last_total).abs() / 2
@@ -159,9 +223,11 @@ fn Model.live_year(edit self) {
     shelter,
     band: Growth { front: horn[0], flank: horn[1], back: horn[2] },
     steepness: max(unevenness - 3, 0),
+    instructed: @plan[own..],
   })
 
-  @plan = []
+  (@plan, @skipped) = ([], Set())
+  verdicts
 }
 
 fn any_chore(edit rng: random.Rng) -> Chore {
@@ -190,7 +256,7 @@ test "a century of random care goes just as the plain model says" (seed: Int, ze
     }
 
     life.live_year()
-    model.live_year()
+    _ = model.live_year()
     expect life.years[age] == model.years[age]
   }
 
@@ -199,5 +265,48 @@ test "a century of random care goes just as the plain model says" (seed: Int, ze
     expect size.front == 120 + bands.sum(band => band.front)
     expect size.flank == 120 + bands.sum(band => band.flank)
     expect size.back == 120 + bands.sum(band => band.back)
+  }
+}
+
+fn any_line(edit rng: random.Rng) -> Line {
+  match any_chore(edit rng) {
+    :plant(bed, plant) => :keep_planted(bed, plant)
+    :build(crossing) => :keep_standing(crossing)
+    :move_to(_) => :sleep_soundly
+  }
+}
+
+test "so does a century in which the list is rewritten at random too" (seed: Int, zeal: Zeal) {
+  set_time_limit(120s)
+  var life = Life("Tansy", seed), model = Model { seed }, rng = random.new(seed)
+  for age in 0..100 {
+    for _ in 0..rng.below(zeal + 1) {
+      (chore, line) = (any_chore(edit rng), any_line(edit rng))
+      match rng.below(8) {
+        0 => expect life.add_chore(chore) == model.add_chore(chore)
+        1 | 2 => {
+          life.skip_line_for(chore)
+          model.skipped.add(subject(chore))
+        }
+        3 | 4 if not model.lines.is_empty() => {
+          taken = model.lines.remove(rng.below(model.lines.size))
+          if rng.below(2) == 0 {
+            life.strike_line(taken)
+          } else {
+            place = rng.below(model.lines.size + 1)
+            life.move_line(taken, model.lines.get(place))
+            model.lines.insert(place, taken)
+          }
+        }
+        else => {
+          life.write_line(line)
+          model.write_line(line)
+        }
+      }
+    }
+
+    expect orders_for(life).verdicts == model.live_year()
+    life.live_year()
+    expect life.years[age] == model.years[age] and life.lines == model.lines
   }
 }

@@ -23,6 +23,18 @@ pub table sleep_in(shelter: Shelter, winter: Winter) -> Sleep {
   :cellar | :mild => :badly
 }
 
+pub table shelter_for(winter: Winter) -> Shelter {
+  :mild => :leaves
+  :wet  => :shed
+  :hard => :cellar
+}
+
+claim every winter: Winter {
+  every shelter: Shelter {
+    (sleep_in(shelter, winter) == :soundly) == (shelter == shelter_for(winter))
+  }
+}
+
 claim every winter: Winter {
   any shelter: Shelter { sleep_in(shelter, winter) == :soundly }
 }

@@ -22,7 +22,7 @@ pub fn Meals.goodness(self, season: Season) -> Goodness { @during(season)?.goodn
 pub fn Meals.total(self) -> Int { @goodness(:spring) + @goodness(:summer) + @goodness(:autumn) }
 
 // The band is saved with its causes, so that not even a change to these rules could rewrite it.
-pub data Year is Json {
+pub data Year {
   date: Int,
   keeper: Keeper,
   chores: List<Chore>,
@@ -31,7 +31,11 @@ pub data Year is Json {
   shelter: Shelter,
   band: Growth,
   steepness: Int,
+  instructed: List<Chore> = [],  // Those of the chores that came from the list.
 }
+
+// A year with no instructed chores is saved just as it was before there were any.
+pub Year is Json { omits_defaults = true }
 
 pub fn Year.sleep(self) -> Sleep { sleep_in(@shelter, @weather.winter) }
 

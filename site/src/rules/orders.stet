@@ -1,0 +1,78 @@
+// How a keeper goes down the list, and which of its lines become this year's chores.
+import ./garden { Chore, Garden }
+import ./life { Life, can_be_done, cost_of }
+import ./lines { Line }
+import ./shelters { sleep_in }
+
+// Whether a line is planned, or why not.
+pub type Verdict = planned | yours | not_due | skipped | cut_off | no_time
+
+// There's a verdict for each line, and a chore for each that's planned.
+pub data Orders { verdicts: List<Verdict> = [], chores: List<Chore> = [] }
+
+pub fn orders_for(life: Life) -> Orders {
+  claim result.verdicts.size == life.lines.size
+
+  // They never displace a chore of your own, or take an afternoon that the keeper hasn't got.
+  claim can_be_done(life.plan + result.chores, life.keeper())
+
+  // Each comes from a line that hasn't been skipped.
+  claim every chore in result.chores {
+    any line in life.lines {
+      chore == line.chore(life.weather().winter) and not life.skipped.has(line)
+    }
+  }
+
+  // None digs up a living crop, rebuilds a crossing that stands, or disturbs a sound sleep.
+  claim every chore in result.chores {
+    match chore {
+      :plant(bed, _) => not life.inherited_garden().crops.has(bed)
+      :build(crossing) => not life.inherited_garden().crossings.has(crossing)
+      :move_to(shelter) => sleep_in(life.inherited_garden().shelter, life.weather().winter)
+          != :soundly
+        and sleep_in(shelter, life.weather().winter) == :soundly
+    }
+  }
+
+  // What the list says of a line is so, and none is passed over for time while it would still fit.
+  claim every i, line in life.lines {
+    chore = line.chore(life.weather().winter)
+    (result.verdicts[i] == :planned) == result.chores.has(chore) and match result.verdicts[i] {
+      :planned => true
+      :yours => life.plan.any(own => line.is_about(own))
+      :not_due => not line.is_due(life.inherited_garden(), life.weather().winter)
+      :skipped => life.skipped.has(line)
+      :cut_off => line is :keep_planted(_, _)
+      :no_time =>
+        cost_of(life.plan + result.chores + [chore], life.keeper()) > life.keeper().afternoons
+    }
+  }
+
+  var orders = Orders {}
+  if life.lines.is_empty() { return orders }
+  inherited = life.inherited_garden()
+  for line in life.lines {
+    verdict = verdict_on(line, life, inherited, orders.chores)
+    if verdict == :planned { orders.chores.push(line.chore(life.weather().winter)) }
+    orders.verdicts.push(verdict)
+  }
+
+  orders
+}
+
+fn verdict_on(line: Line, life: Life, inherited: Garden, earlier: [Chore]) -> Verdict {
+  so_far = life.plan + earlier
+  (keeper, winter) = (life.keeper(), life.weather().winter)
+  if life.plan.any(own => line.is_about(own)) { return :yours }
+  if not line.is_due(inherited, winter) { return :not_due }
+  if life.skipped.has(line) { return :skipped }
+  if line is :keep_planted(bed, _) and inherited.after(so_far).route_to(bed) is none {
+    return :cut_off
+  }
+
+  if cost_of(so_far, keeper) + keeper.cost(line.chore(winter)) > keeper.afternoons {
+    return :no_time
+  }
+
+  :planned
+}
