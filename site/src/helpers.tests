@@ -17,8 +17,8 @@ pub fn open_with(life: Life) -> BrowserTab {
 }
 
 // A life in which nobody has lifted a finger.
-pub fn untended_until(date: Int) -> Life {
-  var life = Life("Tansy", 1)
+pub fn untended_until(date: Int, seed: Int = 1) -> Life {
+  var life = Life("Tansy", seed)
   while life.date() < date { life.live_year() }
   life
 }
@@ -39,6 +39,13 @@ pub const ramp_violets_mallow: List<Line> = [
   :keep_standing(:ramp),
   :keep_planted(:rockery, :violets),
   :keep_planted(:sundial, :mallow),
+]
+
+pub const wilfs_lines: List<Line> = [
+  :keep_standing(:ramp),
+  :keep_planted(:rockery, :violets),
+  :sleep_soundly,
+  :keep_planted(:doorstep, :clover),
 ]
 
 pub fn instructed(take life: Life, lines: [Line]) -> Life {

@@ -43,6 +43,15 @@ pub fn drop_chore(shown: Life, chore: Chore) {
   save(:for_tortoise(shown.seed, :drop_chore(shown.date(), chore)))
 }
 
+pub fn skip_line_for(shown: Life, chore: Chore) {
+  save(:for_tortoise(shown.seed, :skip_line_for(shown.date(), chore)))
+}
+
+// Takes a chore off the plan, whether it's your own or an instructed one.
+pub fn cancel(shown: Life, chore: Chore) {
+  if shown.plan.has(chore) { drop_chore(shown, chore) } else { skip_line_for(shown, chore) }
+}
+
 // The list isn't for any one year, so these name no date.
 pub fn write_line(shown: Life, line: Line) { save(:for_tortoise(shown.seed, :write_line(line))) }
 
@@ -69,6 +78,7 @@ type Deed =
   | live_year(date: Int)
   | add_chore(date: Int, chore: Chore)
   | drop_chore(date: Int, chore: Chore)
+  | skip_line_for(date: Int, chore: Chore)
   | write_line(Line)
   | strike_line(Line)
   | move_line(line: Line, above: Line?)
@@ -145,6 +155,7 @@ fn Saved.apply(edit self, change: Change) {
       match deed {
         :add_chore(_, chore) => if was.has_time_for(chore) { now.plan.has(chore) }
         :drop_chore(_, chore) => not now.plan.has(chore)
+        :skip_line_for(_, chore) => not now.instructed().has(chore) and now.plan == was.plan
         else => true
       }
     }
@@ -176,6 +187,7 @@ fn Saved.apply(edit self, change: Change) {
         :live_year(date) => if life.date() == date { life.live_year() }
         :add_chore(date, chore) => if life.date() == date { _ = life.add_chore(chore) }
         :drop_chore(date, chore) => if life.date() == date { life.drop_chore(chore) }
+        :skip_line_for(date, chore) => if life.date() == date { life.skip_line_for(chore) }
         :write_line(line) => life.write_line(line)
         :strike_line(line) => life.strike_line(line)
         :move_line(line, above) => life.move_line(line, above)
@@ -188,7 +200,7 @@ fn Saved.apply(edit self, change: Change) {
 
 spec fn is_timely(deed: Deed, life: Life) -> Bool {
   match deed {
-    :live_year(date) | :add_chore(date, _) | :drop_chore(date, _) => date == life.date()
+    :live_year(date) | :add_chore(date, _) | :drop_chore(date, _) | :skip_line_for(date, _) => date == life.date()
     :greet(keeper) | :leave_year_to(keeper) => keeper == life.keeper()
     :write_line(_) | :strike_line(_) | :move_line(_, _) | :part => true
   }

@@ -3,6 +3,7 @@ import ../rules/garden { Chore, Meal }
 import ../rules/growth { Growth }
 import ../rules/life { ring_sizes }
 import ../rules/lines { Line }
+import ../rules/orders { Verdict }
 import ../rules/year { Year }
 import ../shapes/shell { band_width, extent }
 
@@ -48,6 +49,17 @@ pub fn name_line(line: Line) -> Text {
   }
 }
 
+pub table tell_verdict(verdict: Verdict, line: Line) -> Text {
+  :planned | _ => "Planned for this year"
+  :yours | _ => "You have a chore of your own for this"
+  :not_due | :keep_planted(_, _) => "Not due: the bed isn't bare"
+  :not_due | :keep_standing(_) => "Not due: it's still standing"
+  :not_due | :sleep_soundly => "Not due: her shelter suits this winter"
+  :skipped | _ => "Skipped for this year"
+  :cut_off | _ => "The bed is cut off"
+  :no_time | _ => "No time for it this year"
+}
+
 fn tell_chore(chore: Chore) -> Text {
   match chore {
     :plant(bed, plant) => "planted {plant.name} {bed.spot}"
@@ -57,7 +69,10 @@ fn tell_chore(chore: Chore) -> Text {
 }
 
 pub fn tell_deeds(year: Year) -> Text {
-  var deeds = year.chores.map(tell_chore)
+  var deeds = year.chores.map(chore => {
+    if year.instructed.has(chore) { "{tell_chore(chore)} (as instructed)" } else { tell_chore(chore) }
+  })
+
   last = deeds.pop() else "left the garden to itself"
   earlier = if deeds.is_empty() { "" } else { "{deeds.join(", ")} and " }
   "{year.keeper.first_name} {earlier}{last}."

@@ -6,9 +6,10 @@ import ../keeping
 import ../passing
 import ../rules/life { Life }
 import ../rules/lines { Line }
+import ../rules/orders { orders_for }
 import ../rules/paths { Crossing }
 import ../rules/plants { Bed, Plant }
-import ../story/telling { name_line }
+import ../story/telling { name_line, tell_verdict }
 
 pub view Instructions(life: Life) {
   var is_open = false
@@ -42,6 +43,8 @@ pub view Instructions(life: Life) {
 }
 
 view Lines(life: Life) {
+  live verdicts = orders_for(life).verdicts
+
   if life.lines.is_empty() {
     <p class="blank">"Nothing is written yet."</p>
   } else {
@@ -54,7 +57,14 @@ view Lines(life: Life) {
       on.move={keeping.move_line(life, value.id, value.before)}
     >
       view row(line) {
-        <div class="line"><b>{name_line(line)}</b></div>
+        <div class="line">
+          <b>{name_line(line)}</b>
+          if life.lines.find(line) is some(place) {
+            <small class="verdict {@verdicts[place].name}">
+              {tell_verdict(@verdicts[place], line)}
+            </small>
+          }
+        </div>
         <button
           class="ghost icon"
           aria-label="Strike out: {name_line(line)}"

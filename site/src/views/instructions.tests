@@ -1,5 +1,7 @@
 import test_tabs { BrowserTab, css, open_tab, wait }
-import ../helpers { instructed, open_with, ramp_violets_mallow, save_of, untended_until, write }
+import ../helpers {
+  instructed, open_with, ramp_violets_mallow, save_of, untended_until, wilfs_lines, write,
+}
 
 with test_tabs
 
@@ -66,4 +68,141 @@ test "a line that was meant for one tortoise isn't written for the next" {
   tab.store(:unsent, "tortoise", save_of(Life("Pebble", 2)), is_heard: false)
   write(tab, :sleep_soundly)
   expect tab.has_text(css(".caption"), "Pebble") and lines(tab).is_empty()
+}
+
+const planned = "Planned for this year"
+const no_time = "No time for it this year"
+const cut_off = "The bed is cut off"
+const yours = "You have a chore of your own for this"
+
+fn plan(tab: BrowserTab) -> List<Text> { tab.texts(css(".plan button")) }
+
+fn verdicts(tab: BrowserTab) -> List<Text> {
+  tab.click("Instructions")
+  said = tab.texts(css(".verdict"))
+  tab.click("Close")
+  said
+}
+
+fn plant(tab: BrowserTab, bed: Str, crop: Str) {
+  tab.click("{bed} bed")
+  tab.click(crop)
+}
+
+fn live(tab: BrowserTab, date: Int) {
+  tab.click("Live {date}")
+  tab.click("Skip ahead")
+  wait(1s)
+}
+
+fn deeds(tab: BrowserTab) -> Text { tab.texts(css(".deeds"))[0].cut('.').0 }
+
+test "case 1: the plan, the garden, the cards and the afternoons count the instructed chores" {
+  tab = open_list(untended_until(1927))
+  for line in ramp_violets_mallow { write(tab, line) }
+  expect tab.texts(css(".verdict")) == [planned, planned, no_time]
+  tab.click("Close")
+  expect plan(tab) == ["New ramp instructed", "Violets in the rockery instructed"]
+  expect tab.is_visible("0 afternoons to spare") and tab.count(css(".spent")) == 3
+  expect tab.texts(css(".spring .outcome, .spring .gauge")) == ["Violets in the rockery", "8/10"]
+  expect tab.count(css(".crossing.ramp")) == 1 and tab.texts(css(".bed.rockery b")) == ["8"]
+  live(tab, 1927)
+  expect deeds(tab)
+    == "Edith built a ramp up the terrace wall (as instructed) and planted violets in the rockery (as instructed)"
+  expect verdicts(tab) == ["Not due: it's still standing", "Not due: the bed isn't bare", planned]
+}
+
+test "case 2: your own chores come first, and may use every afternoon" {
+  tab = open_with(instructed(untended_until(1927), ramp_violets_mallow))
+  plant(tab, "Doorstep", "Clover")
+  expect plan(tab) == ["Clover by the doorstep", "New ramp instructed"]
+  plant(tab, "Sundial", "Sedum")
+  expect plan(tab) == ["Clover by the doorstep", "Sedum by the sundial"]
+  expect tab.is_visible("1 afternoon to spare") and verdicts(tab) == [no_time, cut_off, yours]
+  tab.click("Cancel Sedum by the sundial")
+  expect plan(tab) == ["Clover by the doorstep", "New ramp instructed"]
+}
+
+test "case 3: cancelling an instructed chore, in the plan or in the garden, skips it for a year" {
+  tab = open_with(instructed(untended_until(1927), ramp_violets_mallow))
+  expect tab.attribute("Build a ramp", "aria-pressed") == "true"
+  tab.click(each("Cancel New ramp, instructed", "Build a ramp"))
+  expect plan(tab) == ["Mallow by the sundial instructed"]
+  tab.reload()
+  expect plan(tab) == ["Mallow by the sundial instructed"]
+  expect verdicts(tab) == ["Skipped for this year", cut_off, planned]
+  live(tab, 1927)
+  expect plan(tab) == ["New ramp instructed", "Violets in the rockery instructed"]
+}
+
+test "case 3: a bed that comes before its crossing waits a year" {
+  tab = open_list(instructed(untended_until(1927), ramp_violets_mallow))
+  for key in ["space", "up", "space"] { tab.press_in("Move {violets}", key) }
+  expect tab.texts(css(".verdict")) == [cut_off, planned, planned]
+  tab.click("Close")
+  expect plan(tab) == ["New ramp instructed", "Mallow by the sundial instructed"]
+  live(tab, 1927)
+  expect plan(tab) == ["Violets in the rockery instructed"]
+}
+
+test "case 4: a line that doesn't fit is passed over, and a later one may still fit" {
+  tab = open_with(instructed(untended_until(1940), wilfs_lines))
+  expect plan(tab) == ["Winter in the apple cellar instructed"]
+  expect tab.is_visible("Sleeps soundly in the apple cellar")
+  expect verdicts(tab) == [no_time, cut_off, planned, no_time]
+}
+
+test "case 5: a ring tells what was instructed, even once the line is struck out" {
+  tab = open_with(instructed(untended_until(1960), [:keep_standing(:footbridge)]))
+  expect tab.is_visible("1 afternoon to spare")
+  live(tab, 1960)
+  expect plan(tab) == ["New footbridge instructed"]
+  for label in ["Instructions", "Strike out: Keep the footbridge standing", "Close"] {
+    tab.click(label)
+  }
+
+  tab.reload()
+  expect plan(tab).is_empty()
+  expect deeds(tab) == "Arthur built a footbridge over the stream (as instructed)"
+}
+
+test "case 6: a keeper who's left to it follows the list, and hands it on" {
+  set_time_limit(120s)
+  tab = open_with(instructed(untended_until(1963), [:keep_planted(:doorstep, :clover)]))
+  tab.click("Leave it to Dolly till 1974")
+  wait(500ms)
+  expect deeds(tab)
+    == "Dolly planted clover by the doorstep (as instructed) and planted strawberries by the sundial"
+  wait(10s)
+  tab.click("Go into the garden")
+  expect tab.is_visible("Live 1975") and plan(tab) == ["Clover by the doorstep instructed"]
+}
+
+test "choosing the shelter that she's in keeps her there, whatever the list says" {
+  tab = open_with(instructed(untended_until(1940), [:sleep_soundly]))
+  if each(false, true) {
+    for label in ["Shelter", "The potting shed"] { tab.click(label) }
+    expect plan(tab) == ["Winter in the potting shed"]
+  }
+
+  for label in ["Shelter", "The leaf pile"] { tab.click(label) }
+  expect plan(tab).is_empty() and tab.is_visible("Sleeps badly in the leaf pile")
+}
+
+test "the seed packets don't count on a crossing that planting would leave no time for" {
+  for (date, words) in [(1927, "It's a walk of 24 yards."), (1963, "can't get here")] {
+    tab = open_with(instructed(untended_until(date), [:keep_standing(:ramp)]))
+    expect plan(tab) == ["New ramp instructed"]
+    tab.click("Rockery bed")
+    expect tab.has_text(css(".about"), words)
+    tab.close()
+  }
+}
+
+test "a chore that's cancelled in a year that has gone doesn't skip this year's" {
+  tab = open_with(instructed(untended_until(1927), ramp_violets_mallow))
+  later = instructed(untended_until(1930), ramp_violets_mallow)
+  tab.store(:unsent, "tortoise", save_of(later), is_heard: false)
+  tab.click("Cancel New ramp, instructed")
+  expect tab.is_visible("Live 1930") and plan(tab)[0] == "New ramp instructed"
 }

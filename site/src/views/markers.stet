@@ -44,9 +44,10 @@ view YearsLeft(years: Int) {
 
 pub view CrossingMarker(crossing: Crossing, life: Life, years_left: Int?) {
   live chore = Chore.build(crossing)
+  live is_planned = life.chores().has(@chore)
 
   fn toggle() {
-    if life.plan.has(@chore) { return keeping.drop_chore(life, @chore) }
+    if @is_planned { return keeping.cancel(life, @chore) }
     if life.has_time_for(@chore) { return keeping.add_chore(life, @chore) }
     needed = life.keeper().cost(@chore).with_noun("afternoon", "afternoons")
     toasts.show(
@@ -58,7 +59,7 @@ pub view CrossingMarker(crossing: Crossing, life: Life, years_left: Int?) {
     class="plain marker works {crossing.name}"
     aria-label="Build a {crossing.label}"
     aria-describedby="about-{crossing.name}"
-    aria-pressed={life.plan.has(@chore)}
+    aria-pressed={@is_planned}
     style.left="{site_of(crossing).x / map.width * 100.0}%"
     style.top="{site_of(crossing).y / map.height * 100.0}%"
     on.click={toggle()}

@@ -3,6 +3,7 @@ import widgets/dialog
 import ../art/scenery { ShelterPicture }
 import ../art/sprigs { Sprig }
 import ../keeping
+import ../rules/garden { Garden }
 import ../rules/life { Life }
 import ../rules/plants { Bed, Plant, goodness }
 import ../rules/shelters { Shelter, sleep_in }
@@ -16,8 +17,14 @@ table character_of(bed: Bed) -> Str {
   :meadow               => "The richest soil of all, though it scorches in dry weather."
 }
 
+// Planting a bed may take the afternoon in which an instructed crossing would have been built.
+fn garden_if_planted(take life: Life, bed: Bed) -> Garden {
+  _ = life.add_chore(:plant(bed, :clover))
+  life.garden()
+}
+
 pub view SeedPicker(life: Life, bed: Bed, on.close) {
-  live yards = life.garden().route_to(bed)?.yards
+  live yards = garden_if_planted(life, bed).route_to(bed)?.yards
   live in_reach = Season.all.filter(season => @yards is some(it) and it <= life.day(season).range())
 
   <dialog.Dialog class="picker" aria-label="Plant {bed.spot}" on.close={on.close()}>
@@ -79,7 +86,9 @@ pub view ShelterPicker(life: Life, on.close) {
 
   fn choose(shelter: Shelter) {
     if shelter == @usual {
+      // She stays where she is only if neither you nor the list moves her.
       keeping.drop_chore(life, :move_to(shelter))
+      if life.has_line_for(:move_to(shelter)) { keeping.skip_line_for(life, :move_to(shelter)) }
     } else {
       keeping.add_chore(life, :move_to(shelter))
     }

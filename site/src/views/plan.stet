@@ -6,18 +6,25 @@ import ../story/news { tell_losses }
 import ../story/telling { name_chore }
 
 pub view Plan(life: Life) {
+  live chores = life.chores()
+
   <div class="plan" tabindex="-1">
-    for chore in life.plan key name_chore(chore) {
+    for chore in @chores key name_chore(chore) {
+      is_instructed = not life.plan.has(chore)
       <button
         class="small"
-        aria-label="Cancel {name_chore(chore)}"
-        on.click={keeping.drop_chore(life, chore)}
+        class.instructed={is_instructed}
+        aria-label="Cancel {name_chore(chore)}{if is_instructed { ", instructed" } else { "" }}"
+        on.click={keeping.cancel(life, chore)}
       >
-        {name_chore(chore)}
+        <span>
+          {name_chore(chore)}
+          if is_instructed { <small>" instructed"</small> }
+        </span>
         <Icon name={icons.x}/>
       </button>
     }
-    if life.plan.is_empty() {
+    if @chores.is_empty() {
       <p>{tell_losses(life.years) else "Touch a bed to plant it, or a crossing to build it."}</p>
     }
   </div>
