@@ -2,10 +2,11 @@
 import json { Json }
 import storage
 import ./rules/garden { Chore }
-import ./rules/habits { live_by_habit }
+import ./rules/habits { live_by_habit, would_fetch }
 import ./rules/keepers { Keeper }
 import ./rules/life { Life }
 import ./rules/lines { Line }
+import ./rules/weather { Season }
 
 // `greeted` is the latest keeper whose note has been read.
 data Saved is Json { life: Life? = none, greeted: Keeper? = none }
@@ -61,9 +62,14 @@ pub fn move_line(shown: Life, line: Line, above: Line?) {
   save(:for_tortoise(shown.seed, :move_line(line, above)))
 }
 
-// Lives one year in her keeper's own way. Returns whether they still have her after it.
+pub fn set_fetching(shown: Life, is_on: Bool) {
+  save(:for_tortoise(shown.seed, :set_fetching(is_on)))
+}
+
+// Lives one year in her keeper's own way, unless they'd fetch you instead. `shown` is the life as
+// it was when she was left to them. Returns whether they still have her.
 pub fn leave_year_to_keeper(shown: Life) -> Bool {
-  save(:for_tortoise(shown.seed, :leave_year_to(shown.keeper())))
+  save(:for_tortoise(shown.seed, :leave_year_to(shown.keeper(), shown.date())))
   @life is some(life) and life.seed == shown.seed and life.is_kept_by(shown.keeper())
 }
 
@@ -82,7 +88,8 @@ type Deed =
   | write_line(Line)
   | strike_line(Line)
   | move_line(line: Line, above: Line?)
-  | leave_year_to(Keeper)
+  | set_fetching(Bool)
+  | leave_year_to(keeper: Keeper, left_in: Int)
   | part
 
 // The claims in app.stet leave no other way to change what's saved.
@@ -136,11 +143,38 @@ fn Saved.apply(edit self, change: Change) {
     }
   }
 
-  // A year passes just when it's asked for: for her, and by its own date or its own keeper.
+  // A year passes just when it's asked for: for her, and by its own date or its own keeper,
+  // unless that keeper would fetch you.
   claim if old @life is some(was) and @life is some(now) {
     is_asked = change == :for_tortoise(was.seed, :live_year(was.date()))
-      or change == :for_tortoise(was.seed, :leave_year_to(was.keeper()))
+      or (change is :for_tortoise(seed, :leave_year_to(keeper, left_in))
+        and seed == was.seed
+        and keeper == was.keeper()
+        and not would_fetch(was, left_in))
     now.age() == was.age() + if is_asked and was.age() < 100 { 1 } else { 0 }
+  }
+
+  // With the switch on, a keeper lives no hungry year but the one in which she was left to them.
+  // One who stops leaves nothing behind, and none stops in that year, or with the switch off.
+  claim if old @life is some(was)
+      and @life is some(now)
+      and change is :for_tortoise(seed, :leave_year_to(keeper, left_in)) {
+    may_stop = was.wants_fetching and was.date() != left_in
+    if now.age() > was.age() {
+      not may_stop or every season: Season { now.years[was.age()].meals.during(season) is not none }
+    } else {
+      identical(self, old self) and (may_stop or seed != was.seed or not was.is_kept_by(keeper))
+    }
+  }
+
+  // The switch stays as it was last set.
+  claim if old @life is some(was) and @life is some(now) {
+    now.wants_fetching
+      == if change is :for_tortoise(seed, :set_fetching(is_on)) and seed == was.seed {
+        is_on
+      } else {
+        was.wants_fetching
+      }
   }
 
   // What was meant for another tortoise, or for another time in her life, changes nothing at all.
@@ -191,7 +225,11 @@ fn Saved.apply(edit self, change: Change) {
         :write_line(line) => life.write_line(line)
         :strike_line(line) => life.strike_line(line)
         :move_line(line, above) => life.move_line(line, above)
-        :leave_year_to(keeper) => if life.is_kept_by(keeper) { live_by_habit(edit life) }
+        :set_fetching(is_on) => life.set_fetching(is_on)
+        :leave_year_to(keeper, left_in) => if life.is_kept_by(keeper)
+            and not would_fetch(life, left_in) {
+          live_by_habit(edit life)
+        }
         :part => self = Saved {}
       }
     }
@@ -200,9 +238,10 @@ fn Saved.apply(edit self, change: Change) {
 
 spec fn is_timely(deed: Deed, life: Life) -> Bool {
   match deed {
-    :live_year(date) | :add_chore(date, _) | :drop_chore(date, _) | :skip_line_for(date, _) => date == life.date()
-    :greet(keeper) | :leave_year_to(keeper) => keeper == life.keeper()
-    :write_line(_) | :strike_line(_) | :move_line(_, _) | :part => true
+    :live_year(date) | :add_chore(date, _) | :drop_chore(date, _) | :skip_line_for(date, _) =>
+      date == life.date()
+    :greet(keeper) | :leave_year_to(keeper, _) => keeper == life.keeper()
+    :write_line(_) | :strike_line(_) | :move_line(_, _) | :set_fetching(_) | :part => true
   }
 }
 

@@ -1,4 +1,4 @@
-import test_tabs { BrowserTab, css, open_blank_tab, open_tab, wait }
+import test_tabs { BrowserTab, becomes_true, css, open_blank_tab, open_tab, wait }
 import ./helpers { open_with, save_of, untended_until }
 
 with test_tabs
@@ -105,6 +105,8 @@ test "a crop that's chosen for a year that has gone doesn't replace this year's"
 const ways_to_change_her: List<List<Text>> = [
   ["Sundial bed", "Mallow"],
   ["Cancel New ramp"],
+  ["Fetch me if she'd go hungry"],
+  ["Instructions", "Write it down"],
   ["Live 1939", "Skip ahead"],
   ["Leave it to Edith till 1939"],
   ["Leave it to Edith till 1939", "Go into the garden"],
@@ -115,7 +117,7 @@ const ways_to_change_her: List<List<Text>> = [
 // A killed browser can undo what was saved anywhere but in `:unsent`. test/crash.mjs kills a real
 // one.
 test "whatever was last done to her, the page shows the same after a crash" {
-  set_time_limit(120s)
+  set_time_limit(180s)
   var tansy = untended_until(1939)
   expect tansy.add_chore(:build(:ramp))
   tab = if each(false, true) { open_with_old(save_of(tansy)) } else { open_with(tansy) }
@@ -177,6 +179,30 @@ test "a tortoise from an old save opens whole, lives on, and stays gone after a 
   say_goodbye(tab)
   tab.reload()
   expect tab.is_visible("Hatch the egg")
+}
+
+test "case 8: a tortoise from before there were instructions has none, and opening them stops time" {
+  tab = open_tab("/")
+  tab.store(
+    each(test_tabs.TabStorageArea.unsent, test_tabs.TabStorageArea.local),
+    "tortoise",
+    old_text,
+    is_heard: false,
+  )
+  tab.reload()
+  expect shows_tansy(tab, 1950, 23) and tab.texts(css(".plan button")) == ["New ramp"]
+  expect not tab.is_checked("Fetch me if she'd go hungry")
+  tab.click("Leave it to Arthur till 1962")
+  expect becomes_true(10s, () => tab.texts(css("hgroup h2")) == ["1952"])
+  tab.click("Instructions")
+  wait(10s)
+  expect tab.is_visible("Nothing is written yet.") and shows_tansy(tab, 1952, 25)
+  tab.click("Close")
+  wait(10s)
+  expect shows_tansy(tab, 1952, 25)
+
+  // Her first 23 rings are saved as the very text that they were.
+  expect saved_text(tab).starts_with(old_text.cut_text(`],"plan"`).0)
 }
 
 test "an old save that's written again neither takes back a year nor undoes a goodbye" {

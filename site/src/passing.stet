@@ -1,5 +1,6 @@
 // Time as it passes on the screen. A year is saved only once it has played out, or been skipped.
 import ./keeping
+import ./rules/habits { would_fetch }
 import ./rules/life { Life }
 import ./rules/weather { Season }
 
@@ -30,6 +31,10 @@ task settle {
 }
 
 live showing = (keeping.life?.seed, keeping.life?.date())
+
+// Which tortoise's keeper last fetched you, and in which year.
+var fetched: (Int?, Int?)? = none
+pub live is_fetched = @fetched == some(@showing)
 
 // However a new year comes, even from another tab, it starts with a still garden in spring.
 task greet_each_year {
@@ -72,6 +77,10 @@ pub action leave_to_keeper(life: Life) {
   loop {
     await sleep(time_per_hurried_year)
     if not keeping.leave_year_to_keeper(life) { return }
+    if keeping.life is some(now) and would_fetch(now, life.date()) {
+      @fetched = some(@showing)
+      return
+    }
   }
 }
 

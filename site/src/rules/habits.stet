@@ -102,6 +102,17 @@ fn list_ideas() -> List<List<Chore>> {
 
 pub fn live_by_habit(edit life: Life) { life.live_year(ideas: ideas_of(life)) }
 
+// The seasons in which she'd have only lawn grass this year, even with the keeper's own ideas.
+pub fn hungry_seasons(life: Life) -> List<Season> {
+  meals = life.outlook(ideas: ideas_of(life)).meals
+  Season.all.filter(season => meals.during(season) is none)
+}
+
+// The year in which she was left to them is always lived, so that you can insist.
+pub fn would_fetch(life: Life, left_in: Int) -> Bool {
+  life.wants_fetching and life.date() != left_in and not hungry_seasons(life).is_empty()
+}
+
 // A whole life in which every keeper was left to it.
 pub fn century_by_habit(name: Str, seed: Int) -> Life {
   var life = Life(name, seed)

@@ -1,4 +1,5 @@
 import json
+import ../helpers
 import ./lines { Line }
 
 fn mean_band(life: Life, keeper: Keeper) -> Int {
@@ -108,4 +109,24 @@ test "a bed that a keeper's own crossing opens up waits a year for its line" {
   while not life.inherited_garden().crossings.has(:ramp) { live_by_habit(edit life) }
   expect life.years.all(year => year.instructed.is_empty())
   expect life.instructed() == [:plant(:rockery, :violets)]
+}
+
+// Leaves her to her keeper, as the page does, until time stops.
+fn leave(edit life: Life) {
+  (keeper, left_in) = (life.keeper(), life.date())
+  while life.is_kept_by(keeper) and not would_fetch(life, left_in) { live_by_habit(edit life) }
+}
+
+test "case 7: Dolly fetches you in any life's weather, unless there's clover" (seed: Int) {
+  var life = helpers.untended_until(1963, seed: seed)
+  life.set_fetching(true)
+  leave(edit life)
+  expect life.date() == 1964 and life.chores().is_empty()
+  expect hungry_seasons(life) == [:spring, :autumn]
+  var with_clover = copy life
+  leave(edit life)
+  expect life.date() == 1965
+  expect with_clover.add_chore(:plant(:doorstep, :clover))
+  leave(edit with_clover)
+  expect with_clover.date() == 1975
 }

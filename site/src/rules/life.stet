@@ -20,6 +20,7 @@ pub type Life {
   pub readonly plan: List<Chore> = [],  // Only your own chores. The rest are worked out afresh.
   pub readonly lines: List<Line> = [],
   pub readonly skipped: List<Line> = [],  // For this year only.
+  pub readonly wants_fetching: Bool = false,
 }
   claim @years.size <= century
   claim every age, year in @years { year.date == first_year + age }
@@ -184,6 +185,8 @@ pub fn Life.skip_line_for(edit self, chore: Chore) {
 
   @skipped = @lines.filter(line => line.is_about(chore) or @skipped.has(line))
 }
+
+pub fn Life.set_fetching(edit self, is_on: Bool) { @wants_fetching = is_on }
 
 pub fn Life.meals_in(self, garden: Garden) -> Meals {
   claim every season: Season { result.during(season) == garden.meal(@day(season)) }

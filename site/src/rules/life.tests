@@ -77,7 +77,7 @@ const first_save = `{"name":"Tansy","seed":1,"years":[{"date":1927,"keeper":"edi
 
 test "an old save is still read, even with the widest and steepest band that can grow" {
   expect json.encode(json.decode<Life>(first_save))
-    == first_save.replace(`"shed"}]}`, `"shed"}],"lines":[],"skipped":[]}`)
+    == first_save.replace(`"shed"}]}`, `"shed"}],"lines":[],"skipped":[],"wants_fetching":false}`)
   widest = first_save.replace(
     `22,"flank":30,"back":14},"steepness":1`,
     `42,"flank":42,"back":42},"steepness":17`,

@@ -4,6 +4,7 @@ import ../rules/growth { Growth }
 import ../rules/life { ring_sizes }
 import ../rules/lines { Line }
 import ../rules/orders { Verdict }
+import ../rules/weather { Season }
 import ../rules/year { Year }
 import ../shapes/shell { band_width, extent }
 
@@ -50,14 +51,14 @@ pub fn name_line(line: Line) -> Text {
 }
 
 pub table tell_verdict(verdict: Verdict, line: Line) -> Text {
-  :planned | _ => "Planned for this year"
-  :yours | _ => "You have a chore of your own for this"
+  :planned | _                   => "Planned for this year"
+  :yours   | _                   => "You have a chore of your own for this"
   :not_due | :keep_planted(_, _) => "Not due: the bed isn't bare"
-  :not_due | :keep_standing(_) => "Not due: it's still standing"
-  :not_due | :sleep_soundly => "Not due: her shelter suits this winter"
-  :skipped | _ => "Skipped for this year"
-  :cut_off | _ => "The bed is cut off"
-  :no_time | _ => "No time for it this year"
+  :not_due | :keep_standing(_)   => "Not due: it's still standing"
+  :not_due | :sleep_soundly      => "Not due: her shelter suits this winter"
+  :skipped | _                   => "Skipped for this year"
+  :cut_off | _                   => "The bed is cut off"
+  :no_time | _                   => "No time for it this year"
 }
 
 fn tell_chore(chore: Chore) -> Text {
@@ -69,13 +70,22 @@ fn tell_chore(chore: Chore) -> Text {
 }
 
 pub fn tell_deeds(year: Year) -> Text {
-  var deeds = year.chores.map(chore => {
-    if year.instructed.has(chore) { "{tell_chore(chore)} (as instructed)" } else { tell_chore(chore) }
+  deeds = year.chores.map(chore => {
+    if year.instructed.has(chore) {
+      "{tell_chore(chore)} (as instructed)"
+    } else {
+      tell_chore(chore)
+    }
   })
 
-  last = deeds.pop() else "left the garden to itself"
-  earlier = if deeds.is_empty() { "" } else { "{deeds.join(", ")} and " }
-  "{year.keeper.first_name} {earlier}{last}."
+  "{year.keeper.first_name} {if deeds.is_empty() { "left the garden to itself" } else { in_a_row(deeds) }}."
+}
+
+pub fn tell_seasons(seasons: [Season]) -> Text { in_a_row(seasons.map(season => season.name)) }
+
+fn in_a_row(take items: List<Text>) -> Text {
+  last = items.pop() else ""
+  if items.is_empty() { last } else { "{items.join(", ")} and {last}" }
 }
 
 pub fn tell_shell(years: [Year]) -> Text {

@@ -34,6 +34,17 @@ pub view Help(on.close) {
       "Fat years leave golden horn, and lean ones dark. Drought reddens it, and cold dulls it. "
       "She walks fastest between the ages of 12 and 84."
     </p>
+    <p>
+      <b>"Leave instructions "</b>
+      "to have a bed replanted when it's bare, a crossing rebuilt or her shelter changed. "
+      "Your own chores come first, then the list from the top, and then the keeper's habits, which leave alone whatever has a line. "
+      "Cancelling an instructed chore skips it for this year."
+    </p>
+    <p>
+      <b>"Ask to be fetched, "</b>
+      "and a keeper who's left to it stops before any year with a season of lawn grass. "
+      "To insist, leave it to them again."
+    </p>
     <button class="primary" on.click={on.close()}>"Close"</button>
   </dialog.Dialog>
 }

@@ -19,6 +19,7 @@ test "the advice can be read again" {
   tab = open_with(untended_until(1930))
   tab.click("Help")
   expect tab.is_visible("Be steady.")
+  expect tab.is_visible("Leave instructions") and tab.is_visible("Ask to be fetched,")
   tab.press("escape")
   expect not tab.is_visible("Be steady.")
 }

@@ -10,6 +10,7 @@ import ../shapes/tints { tint_of }
 import ../story/cast { calling }
 import ../story/telling { tell_band }
 import ./almanac { Almanac }
+import ./fetching { FetchNotice, FetchSwitch }
 import ./garden_map { GardenMap }
 import ./instructions { Instructions }
 import ./pickers { SeedPicker, ShelterPicker }
@@ -40,12 +41,14 @@ pub view Visit(life: Life) {
       <Plan life={life}/>
       <Almanac life={life} outlook={@outlook} shown={passing.season} on.show={show(value)}/>
     </div>
+    if passing.is_fetched { <FetchNotice life={life}/> }
     <footer>
       <ComingBand outlook={@outlook}/>
       <TimeButtons life={life}/>
     </footer>
     <div class="standing-orders">
       <Instructions life={life}/>
+      <FetchSwitch life={life}/>
     </div>
   </section>
   match @picking {
