@@ -9,6 +9,6 @@ small { color: var(--faded); font-size: 0.875rem }
 form { display: flex; flex-flow: row wrap; align-items: end; gap: 0.5rem; margin-top: 0.75rem }
 form > select { flex: 1 1 auto; width: auto }
 .kind, form small { flex-basis: 100% }
-.primary { width: 100%; margin-top: 1rem }
+.close { width: 100%; margin-top: 1rem }
 .planned { color: #2f5a2c; font-weight: 700 }
 .cut_off, .no_time { color: #a53a22 }

@@ -37,7 +37,7 @@ pub view Instructions(life: Life) {
       </p>
       <Lines life={life}/>
       <NewLine life={life}/>
-      <button class="primary" on.click={@is_open = false}>"Close"</button>
+      <button class="close" on.click={@is_open = false}>"Close"</button>
     </dialog.Dialog>
   }
 }
@@ -116,7 +116,7 @@ view NewLine(life: Life) {
       </select>
       :sleep => {}
     }
-    <button>"Write it down"</button>
+    <button class="primary">"Write it down"</button>
     if life.lines.first_where(other => other.rivals(@line)) is some(other) and other != @line {
       <small>"This will take the place of “{name_line(other)}”."</small>
     }
