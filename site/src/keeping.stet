@@ -107,7 +107,8 @@ fn save(change: Change) {
 }
 
 // Which of her two saves the page goes by. A tab that has been open since an earlier version still
-// writes the old one, so that counts again if it has gone on from every year in the new one.
+// writes the old one, so that counts again if it has gone on from every year in the new one. That
+// version knows nothing of the list or the switch, so she keeps those from the new one.
 fn latest(newer: Saved?, earlier: Saved) -> Saved {
   claim if newer is none { result == earlier }
   claim if newer is some(kept) {
@@ -115,13 +116,25 @@ fn latest(newer: Saved?, earlier: Saved) -> Saved {
       and earlier.life is some(now)
       and carries_on(was, now)
       and now.age() > was.age()
-    result == if is_ahead { earlier } else { kept }
+    if is_ahead {
+      result.greeted == earlier.greeted
+        and result.life is some(chosen)
+        and earlier.life is some(ahead)
+        and (chosen.name, chosen.seed) == (ahead.name, ahead.seed)
+        and chosen.years == ahead.years
+        and chosen.plan == ahead.plan
+    } else {
+      result == kept
+    }
   }
 
-  // Whatever the old save holds, it takes no year from her, and doesn't bring her back.
+  // Whatever the old save holds, it takes no year or line from her, and doesn't bring her back.
   claim if newer is some(kept) {
     if kept.life is some(was) {
-      result.life is some(now) and carries_on(was, now)
+      result.life is some(now)
+        and carries_on(was, now)
+        and now.lines == was.lines
+        and now.wants_fetching == was.wants_fetching
     } else {
       result.life is none
     }
@@ -131,7 +144,11 @@ fn latest(newer: Saved?, earlier: Saved) -> Saved {
   (some(moved), some(other)) = (kept.life, earlier.life) else return kept
   is_same_tortoise = other.seed == moved.seed and other.name == moved.name
   has_gone_on = other.age() > moved.age() and other.years[..moved.age()] == moved.years
-  if is_same_tortoise and has_gone_on { earlier } else { kept }
+  if is_same_tortoise and has_gone_on {
+    Saved { ..earlier, life: other.instructed_like(moved) }
+  } else {
+    kept
+  }
 }
 
 fn Saved.apply(edit self, change: Change) {

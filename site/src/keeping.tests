@@ -295,6 +295,17 @@ test "but not if they'd rewrite a ring that she has grown since" {
   expect shows_tansy(tab, 1929, 2) and tab.has_text(css(".deeds"), "ramp")
 }
 
+test "years from that version's tab don't cost her the list or the switch, which it knows nothing of" {
+  var tansy = helpers.instructed(untended_until(1928), [:keep_standing(:ramp)])
+  tansy.set_fetching(true)
+  tab = open_with(tansy)
+  tab.store(:local, "tortoise", save_of(untended_until(1931)))
+  tab.reload()
+  expect shows_tansy(tab, 1931, 4) and tab.texts(css(".plan button")) == ["New ramp instructed"]
+  live_at_once(tab, 1931)
+  expect saved_life(tab).lines == tansy.lines and saved_life(tab).wants_fetching
+}
+
 test "a goodbye clears her old save, and nobody else's" {
   tab = open_with_old(old_text)
   if each(false, true) { live_at_once(tab, 1950) }

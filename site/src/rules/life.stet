@@ -188,6 +188,10 @@ pub fn Life.skip_line_for(edit self, chore: Chore) {
 
 pub fn Life.set_fetching(edit self, is_on: Bool) { @wants_fetching = is_on }
 
+pub fn Life.instructed_like(self, other: Life) -> Life {
+  Life { ..self, lines: other.lines, wants_fetching: other.wants_fetching }
+}
+
 pub fn Life.meals_in(self, garden: Garden) -> Meals {
   claim every season: Season { result.during(season) == garden.meal(@day(season)) }
 
