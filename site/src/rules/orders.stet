@@ -35,29 +35,43 @@ pub fn orders_for(life: Life) -> Orders {
   }
 
   // What the list says of a line is so, and none is passed over for time while it would still fit.
-  claim every i, line in life.lines {
-    chore = line.chore(life.weather().winter)
-    (result.verdicts[i] == :planned) == result.chores.has(chore) and match result.verdicts[i] {
-      :planned => true
-      :yours => life.plan.any(own => line.is_about(own))
-      :not_due => not line.is_due(life.inherited_garden(), life.weather().winter)
-      :skipped => life.skipped.has(line)
-      :cut_off => line is :keep_planted(_, _)
-      :no_time =>
-        cost_of(life.plan + result.chores + [chore], life.keeper()) > life.keeper().afternoons
-    }
-  }
+  claim every i, line in life.lines { is_true_of(result.verdicts[i], line, life, result.chores) }
 
   var orders = Orders {}
   if life.lines.is_empty() { return orders }
   inherited = life.inherited_garden()
-  for line in life.lines {
+  for at, line in life.lines {
+    invariant orders.verdicts.size == at
+    invariant can_be_done(life.plan + orders.chores, life.keeper())
+    invariant every chore in orders.chores {
+      any i in 0..at { chore == life.lines[i].chore(life.weather().winter) }
+    }
+
+    invariant every i in 0..at {
+      is_true_of(orders.verdicts[i], life.lines[i], life, orders.chores)
+    }
+
     verdict = verdict_on(line, life, inherited, orders.chores)
     if verdict == :planned { orders.chores.push(line.chore(life.weather().winter)) }
     orders.verdicts.push(verdict)
   }
 
   orders
+}
+
+spec fn is_true_of(verdict: Verdict, line: Line, life: Life, chores: [Chore]) -> Bool {
+  (keeper, winter) = (life.keeper(), life.weather().winter)
+  (verdict == :planned) == chores.has(line.chore(winter)) and match verdict {
+    :planned => true
+    :yours => life.plan.any(own => line.is_about(own))
+    :not_due => not line.is_due(life.inherited_garden(), winter)
+    :skipped => life.skipped.has(line)
+    :cut_off => line is :keep_planted(_, _)
+    :no_time => cost_of(life.plan, keeper)
+        + cost_of(chores, keeper)
+        + keeper.cost(line.chore(winter))
+      > keeper.afternoons
+  }
 }
 
 fn verdict_on(line: Line, life: Life, inherited: Garden, earlier: [Chore]) -> Verdict {
