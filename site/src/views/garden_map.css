@@ -11,6 +11,7 @@
 }
 
 .garden > svg { display: block; width: 100% }
+.foreground { position: absolute; inset: 0; pointer-events: none }
 .in-spring { --lawn: #acce7e; --crown: #86b85f; --fruit: #fde3ea }
 .in-summer { --lawn: #9ac267; --crown: #4f8a45; --fruit: #b9d465 }
 .in-autumn { --lawn: #bcbb72; --crown: #d08c38; --fruit: #bd3327 }

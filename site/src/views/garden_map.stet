@@ -17,6 +17,7 @@ pub view GardenMap(life: Life, season: Season?, walked: F64, on.bed: Bed, on.she
   live garden = life.garden()
   live weather = life.weather()
   live day = season.map(it => life.day(it))
+  live legs = @day.map(it => @garden.walk_on(it))
 
   <div
     class="garden in-{season?.name else "winter"} under-{@day?.sky.name else @weather.winter.name}"
@@ -24,8 +25,8 @@ pub view GardenMap(life: Life, season: Season?, walked: F64, on.bed: Bed, on.she
   >
     <svg viewBox="0 0 {map.width} {map.height}" role="img" aria-label="The garden">
       <Grounds garden={@garden} day={@day}/>
-      if @day is some(day) {
-        <Walk years={life.years} legs={@garden.walk_on(day)} walked={walked}/>
+      if @legs is some(legs) {
+        <path class="trail" d={legs.map(leg => path_between(leg.from, leg.to)).join("")}/>
       } else {
         <text
           class="snore"
@@ -44,6 +45,12 @@ pub view GardenMap(life: Life, season: Season?, walked: F64, on.bed: Bed, on.she
     <ShelterMarker shelter={@garden.shelter} on.choose={on.shelter()}/>
     for crossing in Crossing.all {
       <CrossingMarker crossing={crossing} life={life} years_left={@garden.crossings.get(crossing)}/>
+    }
+    // Her paths run under the tags, so she's drawn after them.
+    if @legs is some(legs) {
+      <svg class="foreground" viewBox="0 0 {map.width} {map.height}" aria-hidden="true">
+        <Walk years={life.years} legs={legs} walked={walked}/>
+      </svg>
     }
   </div>
 }
@@ -70,7 +77,6 @@ view Walk(years: List<Year>, legs: List<Leg>, walked: F64) {
   live here = along_route(legs, walked)
   live facing = if along_route(legs, max(walked - 0.02, 0.0)).x > @here.x { -1 } else { 1 }
 
-  <path class="trail" d={legs.map(leg => path_between(leg.from, leg.to)).join("")}/>
   <g
     class="walker"
     class.walking={walked < 1.0}

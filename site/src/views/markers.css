@@ -29,3 +29,15 @@ small { color: inherit; font-size: 0.85em; font-style: italic }
 /* What a crop is worth this season sits at the top corner of its bed. */
 b { position: absolute; top: 8%; right: -12%; padding: 0 0.45em; border: 1px solid #fff; border-radius: 1em; background: #2f5a2c; color: #fff }
 .barred { background: #a53a22; font-weight: 400 }
+
+/* The words can't shrink with a small garden, so there each tag stands clear of what it names. */
+@container (width < 30rem) {
+  .tag:not(.missing) { padding: 0.05em 0.4em }
+  .cellar .tag { align-self: start; translate: 0 -2.5cqw }
+  .ramp .tag:not(.missing) { translate: calc(1cqw - 50%) calc(1.5cqw - 100%) }
+  .footbridge .tag:not(.missing) { translate: 0 calc(1.5cqw - 100%) }
+  .tunnel .tag:not(.missing) { translate: calc(50% + 4.5cqw) -1.5cqw }
+  .plank .tag { align-self: start; translate: 0 calc(3cqw - 100%) }
+  .doorstep .tag { margin-left: 7cqw }
+  .rockery .tag { margin-left: 5cqw }
+}

@@ -76,7 +76,7 @@ pub view CrossingMarker(crossing: Crossing, life: Life, years_left: Int?) {
 
 pub view ShelterMarker(shelter: Shelter, on.choose) {
   <button
-    class="plain marker shelter"
+    class="plain marker shelter {shelter.name}"
     style.left="{door_of(shelter).x / map.width * 100.0}%"
     style.top="{door_of(shelter).y / map.height * 100.0}%"
     on.click={on.choose()}
