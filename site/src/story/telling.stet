@@ -16,7 +16,7 @@ table width_word(horn: Int) -> Str {
   else     => "A glorious band"
 }
 
-table slant_words(steepness: Int) -> Str {
+pub table slant_words(steepness: Int) -> Str {
   0     => "lying flat"
   1..=3 => "a little raised"
   else  => "steeply raised"

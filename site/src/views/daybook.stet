@@ -4,6 +4,7 @@ import extra/data_table
 import ../rules/weather { first_year }
 import ../rules/year { Year }
 import ../shapes/shell { band_width }
+import ../story/telling { slant_words }
 
 pub data Entry { date: Int, keeper: Text, food: Int, slept: Text, width: F64, slant: Int }
 pub Entry is fields.Fields
@@ -21,12 +22,12 @@ fn entry_for(year: Year) -> Entry {
 
 pub view Daybook(years: List<Year>, ring: Int, on.touch: Int) {
   live columns = [
-    data_table.column("date", "Year", width: 68),
-    data_table.column("keeper", "Keeper", width: 90),
-    data_table.column("slept", "Slept", width: 80),
-    data_table.column("food", "Food", width: 72, numeric: true),
-    data_table.column("width", "Band", width: 88, numeric: true),
-    data_table.column("slant", "Slant", width: 72, numeric: true),
+    data_table.column("date", "Year"),
+    data_table.column("keeper", "Keeper"),
+    data_table.column("slept", "Slept"),
+    data_table.column("food", "Food", numeric: true),
+    data_table.column("width", "Band", numeric: true),
+    data_table.column("slant", "Slant", numeric: true, cell_class: "wrap"),
   ]
   live table =
     data_table.table(years.map(entry_for), entry => "{entry.date}", @columns, is_paged: false)
@@ -50,6 +51,7 @@ pub view Daybook(years: List<Year>, ring: Int, on.touch: Int) {
         </button>
         "food" => "{entry.food}/30"
         "width" => "{entry.width.to_fixed(2)} mm"
+        "slant" => "{entry.slant}, {slant_words(entry.slant)}"
         else => "{@table.cell_text(entry, field)}"
       }
     }

@@ -1,4 +1,4 @@
-import test_tabs { css }
+import test_tabs { css, open_tab }
 import ../helpers { open_with, untended_until }
 
 with test_tabs
@@ -6,7 +6,8 @@ with test_tabs
 test "the daybook lists each year, sorts by width, and leads to a year's ring" {
   tab = open_with(untended_until(1935))
   tab.click("Daybook")
-  expect tab.texts(css(".daybook td"))[..6] == ["1927", "Edith", "soundly", "10/30", "0.22 mm", "0"]
+  expect tab.texts(css(".daybook td"))[..6]
+    == ["1927", "Edith", "soundly", "10/30", "0.22 mm", "0, lying flat"]
   tab.click("Band")
   expect tab.texts(css(".daybook .row-link"))[0] == "1934"
   tab.click("1930")
@@ -29,6 +30,19 @@ test "each row has its own year's keeper, sleep and slant, and the ring that's s
 
   // A meal of 7 after a bare year is a spread of 7 and a lurch of 3, of which 3 are forgiven.
   expect tab.texts(css(".daybook td"))[13 * 6..]
-    == ["1940", "Wilf", "badly", "7/30", "0.10 mm", "7"]
+    == ["1940", "Wilf", "badly", "7/30", "0.10 mm", "7, steeply raised"]
   expect tab.texts(css(".daybook [aria-current]")) == ["1940"]
+}
+
+test "every column is in view and nothing in it is cut short, even on a phone" {
+  set_time_limit(120s)
+  tab = open_tab("/")
+  tab.resize(each(360, 1000), 820)
+  for label in ["Daybook", "Slant", "Slant"] { tab.click(label) }
+  expect tab.texts(css(".daybook td"))[5] == "10, steeply raised"
+  expect not tab.overflows_horizontally(css(".daybook, .daybook th, .daybook td"))
+  (book, slant) =
+    (tab.bounding_box(css(".daybook")), tab.bounding_box(css(".daybook th:last-child")))
+  expect book.x <= tab.bounding_box(css(".daybook th:first-child")).x
+  expect slant.x + slant.width <= book.x + book.width
 }
