@@ -17,6 +17,10 @@ pub fn horn_from(keeper: Keeper, years: [Year]) -> Int {
   years.sum(year => if year.keeper == keeper { year.band.total() } else { 0 })
 }
 
+pub fn start_of(keeper: Keeper, years: [Year]) -> Int {
+  heart_width + Keeper.all[..Int(keeper)].sum(earlier => horn_from(earlier, years))
+}
+
 // The ring that's this share of the way along, or else the nearest.
 pub fn ring_at(years: [Year], share: F64) -> Int {
   var left = share * F64(strip_width(years))

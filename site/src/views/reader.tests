@@ -1,5 +1,7 @@
 import test_tabs { css, open_tab, wait }
 import ../helpers { open_with, untended_until }
+import ../rules/habits { live_by_habit }
+import ../rules/keepers { Keeper }
 
 with test_tabs
 
@@ -108,6 +110,8 @@ test "each keeper's name on the strip starts under their first band" {
   for i, first_ring in [1, 14, 20, 37, 49, 68, 77, 91] {
     band = tab.bounding_box(css(".bands span:nth-child({first_ring + 1})"))
     expect (tab.bounding_box(css(".reigns span:nth-of-type({i + 1})")).x - band.x).abs() <= 2
+    expect (tab.bounding_box(css(".names span", text: Keeper.all[i].first_name)).x - band.x).abs()
+      <= 2
   }
 }
 
@@ -178,4 +182,24 @@ test "dragging a magnified shell to find a band doesn't turn the page from it" {
   tab.pointer_up()
   tab.hover(css("h1"))
   expect tab.attribute("Ring", "aria-valuetext") == "2025, Wren Harker"
+}
+
+test "every keeper's whole name is on the strip, however little horn they left, even on a phone" {
+  set_time_limit(120s)
+
+  // Old Mab, a shell of hairlines, and one whose first keepers are dwarfed by the later ones.
+  var late_bloomer = untended_until(1975)
+  while late_bloomer.date() < 2018 { live_by_habit(edit late_bloomer) }
+  tab = match each(0..3) {
+    0 => open_tab("/")
+    1 => open_with(untended_until(2018))
+    else => open_with(late_bloomer)
+  }
+
+  for width in [360, 1360] {
+    tab.resize(width, 820)
+    expect tab.texts(css(".names span")).sorted()
+      == ["Arthur", "Dolly", "Edith", "Gareth", "Ife", "Nirmala", "Wilf", "Wren"]
+    expect not tab.overflows_horizontally(css(".names, .names span"))
+  }
 }

@@ -3,5 +3,7 @@
 .bands { display: flex; height: 2.1rem; background: #0003 }
 .bands span { box-shadow: inset -1px 0 #2a140580 }
 .bands .current { z-index: 1; margin-block: -3px; outline: 2px solid #f0ffff }
-.reigns { display: flex; height: 1.4rem; margin-top: 5px; font-size: clamp(0.6rem, 1vw, 0.8rem) }
-.reigns span { overflow: hidden; border-top: 3px solid; text-align: center }
+.reigns { display: flex; margin-top: 5px }
+.reigns span { border-top: 3px solid }
+.names { display: flex; height: 1.15em; font-size: clamp(0.65rem, 1vw, 0.8rem); line-height: 1.15 }
+.names span { min-width: max-content; padding-inline: 3px; box-shadow: inset 1px 0 }

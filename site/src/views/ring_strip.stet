@@ -1,7 +1,7 @@
 import icons { Icon }
 import ../rules/keepers { Keeper }
 import ../rules/year { Year }
-import ../shapes/strip { heart_width, horn_from, ring_at, ring_widths, strip_width }
+import ../shapes/strip { heart_width, horn_from, ring_at, ring_widths, start_of, strip_width }
 import ../shapes/tints { Coloring, hue_of, ring_tints }
 
 pub view RingStrip(years: List<Year>, coloring: Coloring, ring: Int, on.touch: Int) {
@@ -65,8 +65,27 @@ view Slice(years: List<Year>, coloring: Coloring, ring: Int) {
     for keeper in Keeper.all {
       percent = F64(horn_from(keeper, years)) * @percent_each
       if percent == 0.0 { continue }
-      <span style.width="{percent}%" style.color="hsl({hue_of(keeper)} 65% 78%)">
-        if percent > 6.0 { {keeper.first_name} } else { {keeper.first_name.first_bytes(1)} }
+      <span style.width="{percent}%" style.color="hsl({hue_of(keeper)} 65% 78%)"></span>
+    }
+  </div>
+  for row in 0..2 {
+    <Names years={years} keepers={Keeper.all.filter(it => Int(it) % 2 == row and horn_from(it, years) > 0)}/>
+  }
+}
+
+// Keepers take turns between two rows, so each name has room until the next but one. Where even that's
+// too little, it stays whole and nudges the others.
+view Names(years: List<Year>, keepers: List<Keeper>) {
+  live starts = keepers.map(it => 100.0 * F64(start_of(it, years)) / F64(strip_width(years)))
+
+  <div class="names">
+    <div style.width="{@starts.first() else 0.0}%"></div>
+    for i, keeper in keepers key keeper {
+      <span
+        style.width="{(@starts.get(i + 1) else @starts[i]) - @starts[i]}%"
+        style.color="hsl({hue_of(keeper)} 65% 78%)"
+      >
+        {keeper.first_name}
       </span>
     }
   </div>
