@@ -40,6 +40,9 @@ body { background: var(--cloth); color: var(--ink) }
 /* The tortoise, wherever it's drawn. */
 .tortoise { display: block; width: 100% }
 .ring { stroke: #2a140599; stroke-width: 0.045; stroke-linejoin: round; cursor: pointer }
+.ring:where(.lean) { stroke: #e8c58a; stroke-width: 0.008 }
+/* Hairlines run together until they're magnified, so every tenth has a bolder line. */
+.ring:where(.lean[data-ring$="0"]) { stroke-width: 0.028 }
 .ring:first-child { stroke: #24130a; stroke-width: 1.1; vector-effect: non-scaling-stroke }
 .ring.lit { fill: #f0ffff; stroke: #f0ffff; stroke-width: 2; vector-effect: non-scaling-stroke }
 /* The line round a ring is wider than a hairline, and would take the touches meant for one. */
@@ -48,6 +51,7 @@ body { background: var(--cloth); color: var(--ink) }
 .figurine .ring:first-child { stroke-width: 0.7 }
 .seam, .marked { pointer-events: none; stroke-linejoin: round; vector-effect: non-scaling-stroke }
 .seam { stroke: #24130a; stroke-width: 1.2 }
+.ring.lean:first-child:not(.lit), .ring.lean:first-child ~ .seam { stroke: #e8c58a }
 .marked { fill: #f0ffff99; fill-rule: evenodd; stroke: #f0ffff; stroke-width: 0.8 }
 .skin { fill: #a39a62; stroke: #4a4224; stroke-width: 0.6; stroke-linecap: round; stroke-linejoin: round }
 .skin .crease { fill: none; stroke: #6f673b }

@@ -5,7 +5,7 @@ import ../rules/plates { Site }
 import ../rules/year { Year }
 import ../shapes/points { closed_path }
 import ../shapes/shell { Extent, extent, heart_of, outline, plate_sites }
-import ../shapes/tints { Coloring, Tint, ring_tints }
+import ../shapes/tints { Coloring, Tint, is_lean, ring_tints }
 
 // Ring 0 is the hatchling's plate, and ring n is the band from the nth year. A finger points at
 // none, since it may have come down to drag.
@@ -18,6 +18,7 @@ pub view FromAbove(
 ) {
   live sizes = ring_sizes(years)
   live tints = ring_tints(years, coloring)
+  live lean = List.filled_by(@sizes.size, ring => is_lean(years, ring))
   live shell = extent(@sizes[@sizes.size - 1])
 
   // The frame grows more slowly than the tortoise, so that it's seen to grow but never too small.
@@ -42,6 +43,7 @@ pub view FromAbove(
             site={site}
             sizes={@sizes}
             tints={@tints}
+            lean={@lean}
             marked={marked}
             on.point={on.point(value)}
             on.press={on.press(value)}
@@ -57,6 +59,7 @@ view Plate(
   site: Site,
   sizes: List<Growth>,
   tints: List<Tint>,
+  lean: List<Bool>,
   marked: Int?,
   on.point: Int,
   on.press: Int,
@@ -69,6 +72,7 @@ view Plate(
       tint = tints[ring]
       <path
         class="ring"
+        class.lean={lean[ring]}
         data-ring={ring}
         d={@paths[ring]}
         fill="hsl({tint.hue} {tint.saturation}% {tint.lightness}%)"

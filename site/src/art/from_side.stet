@@ -3,7 +3,7 @@ import ../rules/life { ring_sizes }
 import ../rules/year { Year }
 import ../shapes/dome { terraces }
 import ../shapes/shell { extent }
-import ../shapes/tints { Coloring, ring_tints }
+import ../shapes/tints { Coloring, is_lean, ring_tints }
 
 pub view FromSide(
   years: List<Year>,
@@ -66,6 +66,7 @@ view Profile(
           tint = @tints[terrace.ring]
           <path
             class="ring"
+            class.lean={is_lean(years, terrace.ring)}
             class.lit={marked == terrace.ring}
             data-ring={terrace.ring}
             d={terrace.path}

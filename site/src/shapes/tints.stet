@@ -50,3 +50,8 @@ pub fn tint_of(year: Year, coloring: Coloring) -> Tint {
 pub fn ring_tints(years: [Year], coloring: Coloring) -> List<Tint> {
   [hatchling_tint] + years.map(year => tint_of(year, coloring))
 }
+
+// Dark lines would be lost on the horn of a lean year, so it's drawn with pale ones.
+pub fn is_lean(years: [Year], ring: Int) -> Bool {
+  years.get(ring - 1) is some(year) and year.band.total() < 48
+}

@@ -2,6 +2,7 @@ import test_tabs { css, open_tab, wait }
 import ../helpers { open_with, untended_until }
 import ../rules/habits { live_by_habit }
 import ../rules/keepers { Keeper }
+import ../rules/shelters { shelter_for }
 
 with test_tabs
 
@@ -202,4 +203,20 @@ test "every keeper's whole name is on the strip, however little horn they left, 
       == ["Arthur", "Dolly", "Edith", "Gareth", "Ife", "Nirmala", "Wilf", "Wren"]
     expect not tab.overflows_horizontally(css(".names, .names span"))
   }
+}
+
+test "lean years, and only those, are drawn with pale lines, and so are the seams beside them" {
+  var life = untended_until(1937)
+  expect life.add_chore(:plant(:doorstep, :violets)) and life.add_chore(:plant(:sundial, :mallow))
+  expect life.add_chore(:move_to(shelter_for(life.weather().winter)))
+  life.live_year()
+  tab = open_with(life)
+
+  // Ring 0 is the hatchling's, and ring 11 the only fat year's.
+  expect tab.count(css(".plate .lean")) == 35 * 10 and tab.count(css(".bands .lean")) == 10
+  expect tab.count(css(".lean[data-ring='0'], .lean[data-ring='11']")) == 0
+  tab.click("From the side")
+  expect tab.count(css(".stage .lean")) == 26 * 10
+  tab.close()
+  expect open_with(untended_until(1937)).count(css(".lean:first-child ~ .seam")) == 35
 }

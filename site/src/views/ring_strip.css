@@ -2,6 +2,7 @@
 .slice { flex: 1; min-width: 0; cursor: ew-resize; touch-action: pan-y; user-select: none }
 .bands { display: flex; height: 2.1rem; background: #0003 }
 .bands span { box-shadow: inset -1px 0 #2a140580 }
+.bands .lean { box-shadow: inset -1px 0 #e8c58a80 }
 .bands .current { z-index: 1; margin-block: -3px; outline: 2px solid #f0ffff }
 .reigns { display: flex; margin-top: 5px }
 .reigns span { border-top: 3px solid }

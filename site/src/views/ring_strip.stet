@@ -2,7 +2,7 @@ import icons { Icon }
 import ../rules/keepers { Keeper }
 import ../rules/year { Year }
 import ../shapes/strip { heart_width, horn_from, ring_at, ring_widths, start_of, strip_width }
-import ../shapes/tints { Coloring, hue_of, ring_tints }
+import ../shapes/tints { Coloring, hue_of, is_lean, ring_tints }
 
 pub view RingStrip(years: List<Year>, coloring: Coloring, ring: Int, on.touch: Int) {
   var is_dragging = false
@@ -54,6 +54,7 @@ view Slice(years: List<Year>, coloring: Coloring, ring: Int) {
     for i, width in ring_widths(years) key i {
       tint = @tints[i]
       <span
+        class.lean={is_lean(years, i)}
         class.current={i == ring}
         style.width="{F64(width) * @percent_each}%"
         style.background-color="hsl({tint.hue} {tint.saturation}% {tint.lightness}%)"
