@@ -230,6 +230,13 @@ fn Saved.apply(edit self, change: Change) {
       and every chore in was.instructed() { year.chores.has(chore) }
   }
 
+  // Whatever has a line is touched only by that line, or by you.
+  claim if old @life is some(was) and @life is some(now) and now.age() > was.age() {
+    every chore in now.years[was.age()].chores {
+      was.chores().has(chore) or not was.has_line_for(chore)
+    }
+  }
+
   match change {
     :hatch(name, seed) => if @life is none { @life = Life(name, seed) }
     :for_tortoise(seed, deed) => if edit @life is some(life) and life.seed == seed {

@@ -70,12 +70,15 @@ view Slice(years: List<Year>, coloring: Coloring, ring: Int) {
     }
   </div>
   for row in 0..2 {
-    <Names years={years} keepers={Keeper.all.filter(it => Int(it) % 2 == row and horn_from(it, years) > 0)}/>
+    <Names
+      years={years}
+      keepers={Keeper.all.filter(it => Int(it) % 2 == row and horn_from(it, years) > 0)}
+    />
   }
 }
 
-// Keepers take turns between two rows, so each name has room until the next but one. Where even that's
-// too little, it stays whole and nudges the others.
+// Keepers take turns between two rows, so each name has room until the next but one. Where even
+// that's too little, it stays whole and nudges the others.
 view Names(years: List<Year>, keepers: List<Keeper>) {
   live starts = keepers.map(it => 100.0 * F64(start_of(it, years)) / F64(strip_width(years)))
 
