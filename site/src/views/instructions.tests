@@ -206,3 +206,18 @@ test "a chore that's cancelled in a year that has gone doesn't skip this year's"
   tab.click("Cancel New ramp, instructed")
   expect tab.is_visible("Live 1930") and plan(tab)[0] == "New ramp instructed"
 }
+
+test "the button that stops a keeper stays put while instructed chores come and go" {
+  set_time_limit(120s)
+  tab = open_with(instructed(untended_until(1927), ramp_violets_mallow))
+  tab.resize(360, 800)
+  tab.click("Leave it to Edith till 1939")
+  var sizes = List<Int>(), tops = List<F64>()
+  for _ in 0..3 {
+    sizes.push(plan(tab).size)
+    tops.push(tab.bounding_box("Take over again").y - tab.bounding_box(css(".garden")).y)
+    wait(460ms)
+  }
+
+  expect sizes == [2, 1, 0] and tops.all(top => top == tops[0])
+}

@@ -1,6 +1,7 @@
 // This year's chores, or until there are any, what needs seeing to.
 import icons { Icon }
 import ../keeping
+import ../passing
 import ../rules/life { Life }
 import ../story/news { tell_losses }
 import ../story/telling { name_chore }
@@ -8,7 +9,7 @@ import ../story/telling { name_chore }
 pub view Plan(life: Life) {
   live chores = life.chores()
 
-  <div class="plan" tabindex="-1">
+  <div class="plan" class.hurried={passing.leave_to_keeper.running} tabindex="-1">
     for chore in @chores key name_chore(chore) {
       is_instructed = not life.plan.has(chore)
       <button
