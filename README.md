@@ -16,12 +16,14 @@ been tried only in Chromium.
   to move her. The four season cards show just how the year would go.
 - **Live the year,** or leave her to the keeper, who has habits of their own, until the next one comes.
   Once time stops, both buttons rest for a moment, so that a stray press can't start it again.
-  Opening Help stops it too, and closing Help leaves it stopped. A year that was still playing out
-  hasn't happened, and its plan stays.
+  Opening Help or Instructions stops it too, and closing them leaves it stopped. A year that was still
+  playing out hasn't happened, and its plan stays.
 - **Read the shell.** Touch a ring, zoom in, drag along the strip or sort the daybook. Good years are
   wide and golden. Spring's food swells the front, summer's the flanks and autumn's the back, and
   uneven care raises peaks that show from the side. A click or a tap chooses the ring where it came
   down, even if it strays by 4 pixels. Dragging or pinching the shell leaves the chosen ring as it was.
+  Lean years are dark, so their rings and seams are drawn in pale lines. Hairlines still need
+  magnifying to be told apart, so every tenth ring's line is bolder.
 
 A *visit* is one turn, so you can live one year and come back tomorrow, or live them all now. She's
 saved in the browser. She can't die, and even a year of lawn grass leaves a hairline, so every year
@@ -60,21 +62,23 @@ none, and nor has a tortoise that an earlier version saved.
 The proofs are about site/src/rules and keeping.stet, for calls that return. They don't show that
 nothing panics, or that sizes far beyond a tortoise's don't overflow. All that's drawn is only
 tested, by reading back the page's markup. So are the figures for days, crops, crossings and keepers:
-rules/model.tests has its own copy of them, and compares whole centuries of random care.
+rules/model.tests has its own copy of them, and compares whole centuries of random care and random
+instructions.
 
 **Each year adds exactly one band to every plate, and later care never rewrites it.**
 - Proved: until the century ends, living a year adds just one record. Nothing that can be done to a
   life changes an earlier record. A band moves every edge of every plate outward, and the size that a
   ring is drawn from doesn't depend on later years.
 - Proved of every change that the page saves: she's the same tortoise afterward, with every year that
-  she had, and she gains one just when that year was asked for. The one exception is parting with
-  her, which needs a yes in a dialog. A change that names another tortoise, or a year or a keeper
-  that has gone, does nothing. Tortoises are told apart by their seeds, of which there are a million.
+  she had, and she gains one just when that year was asked for and no keeper fetches you instead. The
+  one exception is parting with her, which needs a yes in a dialog. A change that names another
+  tortoise, or a year or a keeper that has gone, does nothing. The list and the switch name no year.
+  Tortoises are told apart by their seeds, of which there are a million.
   The compiler checks that only `keeping.save` writes to storage.
 - Only tested: that each button names the tortoise and the year that were on the screen, that `save`
   stores the changed value, and that stale or busy tabs lose no years. Browsers have no lock on
   storage, so of two saves within a few milliseconds of each other, one may be lost.
-- Only tested: while Help is open in a tab, that tab lives no year.
+- Only tested: while Help or Instructions is open in a tab, that tab lives no year.
 - Only tested: each drawn ring lies inside the next, even a hairline on the rim, and from above it has
   the same outline and color sixty years on. From the side, old rings bend with the dome and are
   lifted by later steep ones.
@@ -110,11 +114,33 @@ rules/model.tests has its own copy of them, and compares whole centuries of rand
   plan for the next, take more than their keeper's afternoons, or decide one bed, crossing or
   shelter twice.
 - Proved: a new chore displaces only one for the same bed, crossing or shelter. A year names the
-  chores that were planned for it, and the next starts with none.
+  chores that were planned for it, and the next starts with none of your own.
 - Proved: a keeper who's left to it keeps every chore that you planned, and the year's record names
   them all. They put nothing else in a bed that you planned, and choose no other shelter.
 - Only tested: each keeper's dates and afternoons, what a chore costs and whether there's time for it,
   that touching a ring shows its own year, even a hairline, and that a drag or a pinch chooses none.
+
+**Instructions never cost you a chore, dig up a living crop, or take an afternoon that isn't there.**
+- Proved: instructed chores fit in the afternoons that yours leave, and none is for the same thing as
+  one of yours. Each comes from a line that isn't skipped. None plants a bed that has a crop, rebuilds
+  a crossing that stands, or moves her unless that turns a poor sleep into a sound one.
+- Proved: the list calls a line planned just when its chore is among the instructed ones. If it gives
+  your own chore, a skip or a lack of time as the reason why not, that's so. Any other line that's
+  due is planned, unless it's for a bed that's said to be cut off.
+- Proved: whoever lives a year, its record has every instructed chore, and marks just those. A
+  keeper's habits touch nothing that has a line. Cancelling takes an instructed chore off the plan,
+  and each new year starts with nothing skipped.
+- Proved: nothing has two lines, and a new one goes last or takes the old one's place. Only writing,
+  moving or striking out changes the list, and none of them changes a ring or a chore of yours.
+- Only tested: whether a bed is cut off, that a bare bed, a missing crossing or the wrong shelter does
+  make its line due, that higher lines are served first, where a moved line lands, and that with no
+  lines the keepers do just what they did before.
+
+**With the switch on, a keeper lives no hungry year but the one in which you pressed the button.**
+- Proved: any other year that they live has a meal in all three seasons. One who stops has changed
+  nothing that's saved. None stops in the year of the press, or with the switch off.
+- Only tested: that the button names the year that was on the screen, that a keeper who has fed her
+  doesn't stop, and what the notice says.
 
 **A ring stays through a crash or a new version of the page, until you agree to part with her.**
 - Only tested: what's been saved outlasts a killed browser, and comes back a moment after the page
@@ -123,28 +149,33 @@ rules/model.tests has its own copy of them, and compares whole centuries of rand
 - Only tested: a tortoise that an earlier version saved opens whole, even in a full browser. She moves
   to the safer storage with the first change that's saved, and until then she's as that version left
   her. Only a goodbye clears her old save.
-- Proved of the choice between her two saves: the old one never overrides a year in the new one, or
-  brings her back after a goodbye. If a tab that's still open on the earlier version has gone on from
+- Proved of the choice between her two saves: the old one never overrides a year, a line or the
+  switch in the new one, or brings her back after a goodbye. If a tab that's still open on the earlier version has gone on from
   every year in the new save, its years count. Otherwise what it does after her move is ignored, even
   a goodbye or a new egg. That the page reads both saves and goes by this choice is only tested.
+- Not kept: the version just before instructions uses the same save, and drops what it doesn't know. If
+  a tab that's still open on it saves her, or the page is rolled back, she keeps every band and chore
+  but loses the list, the switch and the rings' "as instructed" marks. So reload any such tab.
 
 **A save that breaks the rules isn't read.**
-- Checked each time that one is read: what's proved of the years and the plan just above, and that no
-  band is wider or steeper than any care could make it. The cover then says that she can't be read,
-  and hatching a new egg sets the old text aside under `tortoise.unread`. A tab that's already open
-  goes on with the tortoise that it has, and sets the text aside at its next save without a word.
+- Checked each time that one is read: what's proved above of the years' dates, keepers and afternoons
+  and of the plan, that nothing has two lines, that a ring marks only its own chores as instructed,
+  and that no band is wider or steeper than any care could make it. The cover then says that she
+  can't be read, and hatching a new egg sets the old text aside under `tortoise.unread`. A tab that's
+  already open goes on with the tortoise that it has, and sets the text aside at its next save without
+  a word.
   An earlier version's save that can't be read is reported in the same way, and is left where it is.
 - Proved: every life that the page makes passes those checks. Its trip through JSON is only tested.
 - Not checked: that a saved band follows from its saved meals and weather. It's taken as written, so
   that a change to the rules can't rewrite it.
 
-It's also proved that every kind of winter has a shelter in which she sleeps soundly.
+It's also proved that every kind of winter has just one shelter in which she sleeps soundly.
 
 ## The code
 
 | In site/src | |
 |-|-|
-| rules/ | The garden, the years and the plates. plates.stet explains how a shell can grow at its seams |
+| rules/ | The garden, the years, the instructions and the plates. plates.stet explains how a shell can grow at its seams |
 | shapes/ | Outlines, the dome and colors, as plain functions |
 | story/ | The keepers' diary and notes, and years put into words |
 | art/, views/ | The pictures, and the parts of the page |
@@ -152,6 +183,7 @@ It's also proved that every kind of winter has a shelter in which she sleeps sou
 
 test/crash.mjs kills a real Chromium, which it finds on the PATH or by CHROME_PATH.
 
-The page uses Stet's look, icons, dialog, tabs, toasts, extra/zoomable, extra/gestures and
-extra/data_table. It leaves out widgets/tooltips, since the garden's labels have to show on a touch
-screen, and widgets/shortcuts, since its only keys are the arrows on the strip of rings.
+The page uses Stet's look, icons, dialog, tabs, toasts, extra/zoomable, extra/gestures,
+extra/sortable and extra/data_table. It leaves out widgets/tooltips, since the garden's labels have to
+show on a touch screen, and widgets/shortcuts, since its only keys of its own are the arrows on the
+strip of rings.
