@@ -29,6 +29,26 @@ A *visit* is one turn, so you can live one year and come back tomorrow, or live 
 saved in the browser. She can't die, and even a year of lawn grass leaves a hairline, so every year
 is a growing year. The book ends at a hundred rings.
 
+## Afternoons that follow the diary
+
+Each keeper has the same afternoons every year, but for these three.
+
+| Year | Keeper | Afternoons | The page says |
+|-|-|-|-|
+| 1968 | Dolly | 1, in place of 2 | Dolly is on tour. |
+| 2001 | Gareth | 3, in place of 1 | Gareth has been made redundant. |
+| 2023 | Wren | 1, in place of 3 | Wren has a new baby. |
+
+- Your chores, the list and the keeper's habits share them, in the usual order and at the usual costs.
+  No chore is added to a year that hasn't the afternoons for it.
+- The sentence shows by the spare afternoons, in that year only. The keeper's introduction names the
+  year and its afternoons.
+- Left to himself, Gareth remembers the garden in 1996, 2000 and 2001.
+- An earlier version gave 1968 and 2023 their keepers' usual afternoons. A ring that it grew keeps all
+  its chores. So does a plan that it saved, which can be lived as it stands, with 0 afternoons to
+  spare. You can cancel its chores, but nothing goes into it, even in exchange, unless the plan would
+  then fit.
+
 ## Instructions for the keepers
 
 "Instructions" opens your list, and stops time as Help does. Writing, reordering and striking out
