@@ -1,5 +1,6 @@
 import json
 import test_tabs { BrowserTab, open_tab }
+import ./rules/garden { Chore }
 import ./rules/life { Life }
 import ./rules/lines { Line }
 import ./rules/plants { Plant }
@@ -32,6 +33,13 @@ pub fn fed_until(date: Int, plant: Plant) -> Life {
   }
 
   life
+}
+
+// Reads her back with this plan, as if a version in which every year had the usual afternoons had
+// saved it.
+pub fn with_old_plan(life: Life, plan: List<Chore>) -> Life {
+  (was, now) = (json.encode(life.plan), json.encode(plan))
+  json.decode<Life>(json.encode(life).replace(`"plan":` + was, `"plan":` + now))
 }
 
 // The ticket's first three lines.

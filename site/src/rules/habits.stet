@@ -1,7 +1,7 @@
 // How each keeper looks after the tortoise when they're left to it.
 import ./garden { Chore, Day, Garden }
 import ./keepers { Keeper }
-import ./life { Life, can_be_done, cost_of }
+import ./life { Life, cost_of }
 import ./paths { Crossing }
 import ./plants { Bed, Plant }
 import ./shelters { Shelter, sleep_in }
@@ -20,7 +20,7 @@ fn would_think_of(keeper: Keeper, chore: Chore, date: Int) -> Bool {
 
 // What the keeper would add to the plan, in what is useful of the afternoons that are left.
 pub fn ideas_of(life: Life) -> List<Chore> {
-  claim can_be_done(life.chores() + result, life.keeper())
+  claim result.is_empty() or life.can_do(life.chores() + result)
   claim every chore in result { not life.has_line_for(chore) }
 
   // No chore is undone by another: what was to go in a bed is all that goes in it, and so on.
@@ -56,7 +56,7 @@ pub fn ideas_of(life: Life) -> List<Chore> {
 // Habits leave alone whatever has a line, whether or not the line is planned this year.
 fn would_add(life: Life, planned: [Chore], chores: [Chore]) -> Bool {
   keeper = life.keeper()
-  can_be_done(planned + chores, keeper)
+  life.can_do(planned + chores)
     and chores.all(
       chore => would_think_of(keeper, chore, life.date()) and not life.has_line_for(chore)
     )

@@ -1,5 +1,6 @@
 import json
 import ../helpers
+import ./keepers { afternoons_in }
 import ./lines { Line }
 
 fn mean_band(life: Life, keeper: Keeper) -> Int {
@@ -12,7 +13,7 @@ test "the keepers' characters show on the shell, and none spends time that they 
   expect mean_band(life, :nirmala) > mean_band(life, :gareth) * 3 / 2
   expect mean_band(life, :edith) > mean_band(life, :wilf)
   for year in life.years {
-    expect year.chores.sum(chore => year.keeper.cost(chore)) <= year.keeper.afternoons
+    expect year.chores.sum(chore => year.keeper.cost(chore)) <= afternoons_in(year.date)
     if year.keeper == :dolly {
       expect year.chores.all(chore => chore is :plant(_, :strawberries))
     }
@@ -63,21 +64,47 @@ fn fingerprint(life: Life) -> Int {
   sum
 }
 
-// These figures were taken before there were instructions.
-test "with no lines, keepers do just what they always did, with or without chores of your own" {
-  set_time_limit(120s)
-  var meddled = Life("Tansy", 7)
+// A century by habit, but for the three years that follow the diary, which get the chores that they
+// had before they did.
+fn century_as_before(
+  seed: Int,
+  in_1968: List<Chore> = [],
+  in_2023: List<Chore> = [],
+  is_meddled_with: Bool = false,
+) -> Life {
+  var life = Life("Tansy", seed)
   for age in 0..100 {
-    if age % 3 == 0 {
-      _ = meddled.add_chore(:plant(Bed.all[age % 5], Plant.all[age % 4]))
+    if is_meddled_with and age % 3 == 0 {
+      _ = life.add_chore(:plant(Bed.all[age % 5], Plant.all[age % 4]))
     }
 
-    if age % 7 == 0 { _ = meddled.add_chore(:build(Crossing.all[age % 4])) }
-    live_by_habit(edit meddled)
+    if is_meddled_with and age % 7 == 0 { _ = life.add_chore(:build(Crossing.all[age % 4])) }
+    if life.date() == 1968 { life = helpers.with_old_plan(life, in_1968) }
+    if life.date() == 2023 { life = helpers.with_old_plan(life, in_2023) }
+    if life.date() is 1968 | 2001 | 2023 { life.live_year() } else { live_by_habit(edit life) }
   }
 
-  lives = [century_by_habit("Tansy", 1), century_by_habit("Tansy", 2), meddled]
+  life
+}
+
+// These figures were taken before there were instructions.
+test "with no lines, keepers do what they always did in the other years, and those lives still open" {
+  set_time_limit(120s)
+  lives = [
+    century_as_before(1, in_1968: [:plant(:pondside, :strawberries)], in_2023: [
+      :build(:ramp), :plant(:rockery, :sedum),
+    ]),
+    century_as_before(2, in_2023: [:build(:plank)]),
+    century_as_before(
+      7,
+      in_2023: [
+        :plant(:sundial, :violets), :plant(:rockery, :strawberries), :plant(:meadow, :violets),
+      ],
+      is_meddled_with: true,
+    ),
+  ]
   expect lives.map(fingerprint) == [867908282, 183201947, 552698503]
+  for life in lives { expect json.try_decode<Life>(json.encode(life)) == life }
 }
 
 test "habits leave alone whatever has a line, even one that's skipped, cut off or not due" (

@@ -1,7 +1,7 @@
 // The people who keep the tortoise, and how many afternoons a year each can spare for it.
 import ./garden { Chore }
 
-pub table Keeper | first_name: Str | surname: Str | from: Int | until: Int | afternoons: Int {
+pub table Keeper | first_name: Str | surname: Str | from: Int | until: Int | usual_afternoons: Int {
   edith          | "Edith"         | "Marlowe"    | 1927      | 1939       | 3
   wilf           | "Wilf"          | "Harker"     | 1940      | 1945       | 1
   arthur         | "Arthur"        | "Pell"       | 1946      | 1962       | 2
@@ -15,6 +15,19 @@ pub table Keeper | first_name: Str | surname: Str | from: Int | until: Int | aft
 pub fn Keeper.full_name(self) -> Text { "{@first_name} {@surname}" }
 
 pub fn keeper_in(year: Int) -> Keeper { Keeper.all.first_where(it => year <= it.until) else :wren }
+
+// What the diary tells of that leaves a keeper with more time than usual, or less.
+pub table Upheaval | date: Int | afternoons: Int {
+  tour             | 1968      | 1
+  redundancy       | 2001      | 3
+  baby             | 2023      | 1
+}
+
+pub fn upheaval_in(date: Int) -> Upheaval? { Upheaval.all.first_where(it => it.date == date) }
+
+pub fn afternoons_in(date: Int) -> Int {
+  upheaval_in(date)?.afternoons else keeper_in(date).usual_afternoons
+}
 
 // In afternoons. Arthur built bridges for the railway.
 pub fn Keeper.cost(self, chore: Chore) -> Int {

@@ -2,7 +2,7 @@
 import json { Json }
 import ./garden { Chore, Day, Garden }
 import ./growth { Growth, hatchling }
-import ./keepers { Keeper, keeper_in }
+import ./keepers { Keeper, afternoons_in, keeper_in }
 import ./lines { Line, has_no_rivals }
 import ./orders { orders_for }
 import ./plates { Site, reach }
@@ -26,9 +26,9 @@ pub type Life {
   claim every age, year in @years { year.date == first_year + age }
   claim every year in @years { year.keeper.from <= year.date <= year.keeper.until }
   claim every year in @years {
-    can_be_done(year.chores, year.keeper) and year.could_have_grown()
+    could_have_been_planned(year.chores, year.date) and year.could_have_grown()
   }
-  claim can_be_done(@plan, keeper_in(first_year + @years.size))
+  claim could_have_been_planned(@plan, first_year + @years.size)
   claim @years.size < century or @plan.is_empty()
   claim has_no_rivals(@lines)
   claim every year in @years {
@@ -50,6 +50,8 @@ pub fn Life.is_complete(self) -> Bool { @age() == century }
 pub fn Life.date(self) -> Int { first_year + @age() }
 
 pub fn Life.keeper(self) -> Keeper { keeper_in(@date()) }
+
+pub fn Life.afternoons(self) -> Int { afternoons_in(@date()) }
 
 pub fn Life.is_kept_by(self, keeper: Keeper) -> Bool { @keeper() == keeper and not @is_complete() }
 
@@ -80,16 +82,28 @@ pub fn Life.garden(self) -> Garden { @inherited_garden().after(@chores()) }
 
 pub fn cost_of(chores: [Chore], keeper: Keeper) -> Int { chores.sum(chore => keeper.cost(chore)) }
 
-pub fn can_be_done(chores: [Chore], keeper: Keeper) -> Bool {
-  cost_of(chores, keeper) <= keeper.afternoons and every later in 0..chores.size {
+fn fit_in(chores: [Chore], keeper: Keeper, afternoons: Int) -> Bool {
+  cost_of(chores, keeper) <= afternoons and every later in 0..chores.size {
     every earlier in 0..later { not clashes(chores[earlier], chores[later]) }
   }
 }
 
-pub fn Life.afternoons_left(self) -> Int {
-  claim 0 <= result <= @keeper().afternoons - @chores().size
+pub fn Life.can_do(self, chores: [Chore]) -> Bool { fit_in(chores, @keeper(), @afternoons()) }
 
-  @keeper().afternoons - cost_of(@chores(), @keeper())
+// Earlier versions gave every year its keeper's usual afternoons, and what they saved still stands.
+// So a ring or a plan may be fuller than its year now allows, though nothing can be added to it.
+fn could_have_been_planned(chores: [Chore], date: Int) -> Bool {
+  keeper = keeper_in(date)
+  fit_in(chores, keeper, max(afternoons_in(date), keeper.usual_afternoons))
+}
+
+pub fn Life.afternoons_left(self) -> Int {
+  claim result == 0 or 0 < result <= @afternoons() - @chores().size
+  claim if @can_do(@plan) { result == @afternoons() - cost_of(@chores(), @keeper()) }
+
+  // Only a plan that an earlier version saved can take more than there are.
+  if not @can_do(@plan) { return 0 }
+  @afternoons() - cost_of(@chores(), @keeper())
 }
 
 // A bed holds one crop and the tortoise sleeps in one place, so a new choice replaces the old.
@@ -109,7 +123,7 @@ fn Life.plan_with(self, chore: Chore) -> List<Chore> {
 
 // Your own chores may use every afternoon, so the instructed ones don't count here.
 pub fn Life.has_time_for(self, chore: Chore) -> Bool {
-  not @is_complete() and cost_of(@plan_with(chore), @keeper()) <= @keeper().afternoons
+  not @is_complete() and cost_of(@plan_with(chore), @keeper()) <= @afternoons()
 }
 
 // Returns false if the keeper hasn't the time.
@@ -237,7 +251,7 @@ pub fn Life.outlook(self, ideas: [Chore] = []) -> Year {
 }
 
 pub fn Life.live_year(edit self, ideas: [Chore] = []) {
-  proved require can_be_done(@chores() + ideas, @keeper())
+  proved require ideas.is_empty() or @can_do(@chores() + ideas)
   claim @years
     == if old @is_complete() { old @years } else { old @years + [old @outlook(ideas: ideas)] }
 

@@ -23,6 +23,9 @@ type Model {
 }
 
 table keeper_and_afternoons(date: Int) -> (Keeper, Int) {
+  1968        => (:dolly, 1)
+  2001        => (:gareth, 3)
+  2023        => (:wren, 1)
   1927..=1939 => (:edith, 3)
   1940..=1945 => (:wilf, 1)
   1946..=1962 => (:arthur, 2)

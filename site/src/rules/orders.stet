@@ -1,6 +1,6 @@
 // How a keeper goes down the list, and which of its lines become this year's chores.
 import ./garden { Chore, Garden }
-import ./life { Life, can_be_done, cost_of }
+import ./life { Life, cost_of }
 import ./lines { Line }
 import ./shelters { sleep_in }
 
@@ -13,8 +13,8 @@ pub data Orders { verdicts: List<Verdict> = [], chores: List<Chore> = [] }
 pub fn orders_for(life: Life) -> Orders {
   claim result.verdicts.size == life.lines.size
 
-  // They never displace a chore of your own, or take an afternoon that the keeper hasn't got.
-  claim can_be_done(life.plan + result.chores, life.keeper())
+  // They never displace a chore of your own, or take an afternoon that the year hasn't got.
+  claim result.chores.is_empty() or life.can_do(life.plan + result.chores)
 
   // Each comes from a line that hasn't been skipped.
   claim every chore in result.chores {
@@ -42,7 +42,7 @@ pub fn orders_for(life: Life) -> Orders {
   inherited = life.inherited_garden()
   for at, line in life.lines {
     invariant orders.verdicts.size == at
-    invariant can_be_done(life.plan + orders.chores, life.keeper())
+    invariant orders.chores.is_empty() or life.can_do(life.plan + orders.chores)
     invariant every chore in orders.chores {
       any i in 0..at { chore == life.lines[i].chore(life.weather().winter) }
     }
@@ -70,7 +70,7 @@ spec fn is_true_of(verdict: Verdict, line: Line, life: Life, chores: [Chore]) ->
     :no_time => cost_of(life.plan, keeper)
         + cost_of(chores, keeper)
         + keeper.cost(line.chore(winter))
-      > keeper.afternoons
+      > life.afternoons()
   }
 }
 
@@ -84,7 +84,7 @@ fn verdict_on(line: Line, life: Life, inherited: Garden, earlier: [Chore]) -> Ve
     return :cut_off
   }
 
-  if cost_of(so_far, keeper) + keeper.cost(line.chore(winter)) > keeper.afternoons {
+  if cost_of(so_far, keeper) + keeper.cost(line.chore(winter)) > life.afternoons() {
     return :no_time
   }
 

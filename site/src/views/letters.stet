@@ -17,7 +17,7 @@ pub view Handover(keeper: Keeper, name: Str, on.close) {
     <blockquote>{note_for(keeper, name)}<cite>{signature_for(keeper)}</cite></blockquote>
     <p>
       "{keeper.first_name} can spare "
-      <b>"{keeper.afternoons.with_noun("afternoon", "afternoons")} a year. "</b>
+      <b>"{keeper.usual_afternoons.with_noun("afternoon", "afternoons")} a year. "</b>
       {character_of(keeper)}
     </p>
     if keeper == :edith { <Advice/> }

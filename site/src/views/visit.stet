@@ -109,7 +109,7 @@ view Heading(life: Life) {
     <div class="keeper">
       <p><b>{@keeper.full_name()}</b>", {calling(@keeper)}"</p>
       <p class="afternoons">
-        for i in 0..@keeper.afternoons { <span class.spent={i >= life.afternoons_left()}></span> }
+        for i in 0..life.afternoons() { <span class.spent={i >= life.afternoons_left()}></span> }
         "{life.afternoons_left().with_noun("afternoon", "afternoons")} to spare"
       </p>
     </div>
