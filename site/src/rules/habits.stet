@@ -1,6 +1,6 @@
 // How each keeper looks after the tortoise when they're left to it.
 import ./garden { Chore, Day, Garden }
-import ./keepers { Keeper }
+import ./keepers { Keeper, Upheaval }
 import ./life { Life, cost_of }
 import ./paths { Crossing }
 import ./plants { Bed, Plant }
@@ -13,7 +13,7 @@ fn would_think_of(keeper: Keeper, chore: Chore, date: Int) -> Bool {
     :wilf => chore is :plant(_, :dandelions) | :move_to(_)
     :arthur => chore is not :plant(_, :violets | :strawberries)
     :dolly => chore is :plant(_, :strawberries)
-    :gareth => date % 4 == 0
+    :gareth => date % 4 == 0 or date == Upheaval.redundancy.date
     else => true
   }
 }

@@ -1,9 +1,10 @@
 // The years that follow the diary, in any life's weather.
 import json
 import ../helpers { instructed, untended_until, with_old_plan }
-import ./habits { live_by_habit }
+import ./habits { hungry_seasons, live_by_habit, would_fetch }
 import ./life { Life }
 import ./orders { orders_for }
+import ./weather { Season, Weather, weather_in }
 
 const ramp = Chore.build(:ramp)
 const clover = Chore.plant(:doorstep, :clover)
@@ -43,6 +44,40 @@ test "case 4: Gareth has time for a footbridge and a bed in 2001 alone" (seed: I
   life.live_year()
   expect life.years[74].chores == [:build(:footbridge), sedum] and life.afternoons() == 1
   expect json.try_decode<Life>(json.encode(life)) == life
+}
+
+test "case 5: Gareth feeds her all through 2001, in every weather that it can have" {
+  set_time_limit(120s)
+  var seeds = Map<Weather, Int>()
+  for seed in 0..20_000 { seeds[weather_in(2001, seed)] = seed }
+  expect seeds.size == 4 * 4 * 4 * 3
+  for _, seed in seeds {
+    var life = untended_until(2001, seed: seed)
+    for _ in 2001..=2002 { live_by_habit(edit life) }
+    year = life.years[74]
+    expect not year.chores.is_empty() and year.instructed.is_empty()
+    expect Season.all.all(season => year.meals.during(season) is not none)
+    expect life.years[75].chores.is_empty()
+  }
+}
+
+test "Gareth remembers the garden in 1996, 2000 and 2001" (seed: Int) {
+  var life = untended_until(1994, seed: seed)
+  while life.is_kept_by(:gareth) { live_by_habit(edit life) }
+  tended = life.years.filter(year => not year.chores.is_empty())
+  expect tended.map(year => year.date) == [1996, 2000, 2001]
+}
+
+test "being fetched goes by the year's own afternoons and habits" (seed: Int) {
+  var redundant = untended_until(2001, seed: seed)
+  redundant.set_fetching(true)
+  expect not would_fetch(redundant, 2000)
+
+  // The line takes Wren's only afternoon, so she has none in which to see to the other seasons.
+  var with_baby =
+    instructed(untended_until(2023, seed: seed), [:keep_planted(:sundial, :strawberries)])
+  with_baby.set_fetching(true)
+  expect would_fetch(with_baby, 2022) and hungry_seasons(with_baby) == [:spring, :autumn]
 }
 
 test "case 6: Wren's one afternoon goes to the list, and leaves none for her habits" (seed: Int) {
