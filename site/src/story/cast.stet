@@ -1,5 +1,5 @@
 // What the keepers have to say for themselves.
-import ../rules/keepers { Keeper }
+import ../rules/keepers { Keeper, Upheaval }
 
 // It has a line for each year, which begins with the date.
 const diary: Str = embed "diary.txt"
@@ -21,6 +21,12 @@ pub table calling(keeper: Keeper) -> Str {
   :gareth  => "commuter"
   :ife     => "midwife"
   :wren    => "Wilf's granddaughter"
+}
+
+pub table tell_upheaval(upheaval: Upheaval) -> Str {
+  :tour       => "Dolly is on tour."
+  :redundancy => "Gareth has been made redundant."
+  :baby       => "Wren has a new baby."
 }
 
 // The note that each keeper finds with the tortoise.

@@ -9,6 +9,7 @@ p { margin: 0; line-height: 1.3 }
 .afternoons { display: flex; align-items: center; justify-content: end; gap: 0.3rem; white-space: nowrap }
 .afternoons span { width: 0.85rem; height: 0.85rem; border: 1.5px solid #b9851f; border-radius: 50%; background: #f4c445 }
 .afternoons .spent { background: none; opacity: 0.5 }
+.upheaval { color: #7a4a0c; font-size: 0.875em; font-style: italic; line-height: 1 }
 .promise { display: flex; flex: 1 1 11rem; align-items: center; gap: 0.5rem; min-height: 2.6rem; font-style: italic }
 .swatch { flex: none; height: 2rem; outline: 1px solid #2a140599; transition: width 0.3s }
 .planning { display: grid; gap: 0.55rem }
@@ -17,7 +18,9 @@ footer .primary { min-width: 7rem }
 .standing-orders { display: flex; flex-wrap: wrap; align-items: center; justify-content: space-between; gap: 0.3rem 0.5rem }
 
 @media (max-width: 560px) {
-  header { font-size: 0.875rem; --cameo-size: 2.75rem }
+  /* There's always room for an upheaval's line, or it would move the button that stops the keeper. */
+  header { min-height: 4.25rem; font-size: 0.875rem; --cameo-size: 2.75rem }
+  .upheaval { max-width: calc(100vw - 11.5rem); margin-left: auto }
   h2 { font-size: 2.25rem }
   hgroup p { font-size: inherit }
   .promise { flex-basis: 100% }

@@ -2,12 +2,13 @@
 import ../art/portraits { Cameo }
 import ../keeping
 import ../passing
+import ../rules/keepers { upheaval_in }
 import ../rules/life { Life, century }
 import ../rules/plants { Bed }
 import ../rules/weather { Season }
 import ../rules/year { Year }
 import ../shapes/tints { tint_of }
-import ../story/cast { calling }
+import ../story/cast { calling, tell_upheaval }
 import ../story/telling { tell_band }
 import ./almanac { Almanac }
 import ./fetching { FetchNotice, FetchSwitch }
@@ -112,6 +113,9 @@ view Heading(life: Life) {
         for i in 0..life.afternoons() { <span class.spent={i >= life.afternoons_left()}></span> }
         "{life.afternoons_left().with_noun("afternoon", "afternoons")} to spare"
       </p>
+      if upheaval_in(life.date()) is some(upheaval) {
+        <p class="upheaval">{tell_upheaval(upheaval)}</p>
+      }
     </div>
     <Cameo keeper={@keeper}/>
   </header>
