@@ -1,5 +1,5 @@
 // What the keepers have to say for themselves.
-import ../rules/keepers { Keeper, Upheaval }
+import ../rules/keepers { Keeper, Upheaval, keeper_in }
 
 // It has a line for each year, which begins with the date.
 const diary: Str = embed "diary.txt"
@@ -45,6 +45,16 @@ pub fn note_for(keeper: Keeper, name: Str) -> Text {
 
 pub fn signature_for(keeper: Keeper) -> Text {
   Keeper.all.get(Int(keeper) - 1)?.full_name() else "A sailor"
+}
+
+pub fn tell_afternoons(keeper: Keeper) -> Text {
+  var told = "{keeper.usual_afternoons.with_noun("afternoon", "afternoons")} a year"
+  if Upheaval.all.first_where(it => keeper_in(it.date) == keeper) is some(upheaval) {
+    but = if upheaval.afternoons < keeper.usual_afternoons { "but only" } else { "but" }
+    told.add(", {but} {upheaval.afternoons} in {upheaval.date}")
+  }
+
+  told
 }
 
 pub fn character_of(keeper: Keeper) -> Str {

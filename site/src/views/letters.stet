@@ -3,7 +3,7 @@
 import widgets/dialog
 import ../art/portraits { Cameo }
 import ../rules/keepers { Keeper }
-import ../story/cast { calling, character_of, note_for, signature_for }
+import ../story/cast { calling, character_of, note_for, signature_for, tell_afternoons }
 
 pub view Handover(keeper: Keeper, name: Str, on.close) {
   <dialog.AlertDialog class="letter" aria-label="A new keeper" on.close={on.close()}>
@@ -17,7 +17,7 @@ pub view Handover(keeper: Keeper, name: Str, on.close) {
     <blockquote>{note_for(keeper, name)}<cite>{signature_for(keeper)}</cite></blockquote>
     <p>
       "{keeper.first_name} can spare "
-      <b>"{keeper.usual_afternoons.with_noun("afternoon", "afternoons")} a year. "</b>
+      <b>"{tell_afternoons(keeper)}. "</b>
       {character_of(keeper)}
     </p>
     if keeper == :edith { <Advice/> }
