@@ -4,7 +4,7 @@ import storage
 import ./rules/garden { Chore }
 import ./rules/habits { live_by_habit, would_fetch }
 import ./rules/keepers { Keeper }
-import ./rules/life { Life }
+import ./rules/life { Life, cost_of }
 import ./rules/lines { Line }
 import ./rules/weather { Season }
 
@@ -228,6 +228,18 @@ fn Saved.apply(edit self, change: Change) {
     year.instructed == was.instructed()
       and (every chore in was.plan { year.chores.has(chore) and not year.instructed.has(chore) })
       and every chore in was.instructed() { year.chores.has(chore) }
+  }
+
+  // No chore is added to a year, by you, a line or a habit, unless it has the afternoons for them
+  // all. That goes for the plan as it now stands, and for a ring that has just grown.
+  claim if old @life is some(was) and @life is some(now) {
+    cost_of(now.chores(), now.keeper()) <= now.afternoons()
+      or (now.age() == was.age() and every chore in now.chores() { was.plan.has(chore) })
+  }
+
+  claim if old @life is some(was) and @life is some(now) and now.age() > was.age() {
+    year = now.years[was.age()]
+    cost_of(year.chores, year.keeper) <= was.afternoons() or year.chores == was.plan
   }
 
   // Whatever has a line is touched only by that line, or by you.

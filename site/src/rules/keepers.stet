@@ -26,6 +26,10 @@ pub table Upheaval | date: Int | afternoons: Int {
 pub fn upheaval_in(date: Int) -> Upheaval? { Upheaval.all.first_where(it => it.date == date) }
 
 pub fn afternoons_in(date: Int) -> Int {
+  claim if date == 1968 or date == 2023 { result == 1 }
+  claim if date == 2001 { result == 3 }
+  claim if date is not 1968 | 2001 | 2023 { result == keeper_in(date).usual_afternoons }
+
   upheaval_in(date)?.afternoons else keeper_in(date).usual_afternoons
 }
 

@@ -38,6 +38,11 @@ pub type Life {
   claim every method {
     @years.size >= old @years.size and @years[..old @years.size] == old @years
   }
+  // No chore is added to a plan unless its year has the afternoons for the whole of it.
+  claim every method {
+    cost_of(@plan, @keeper()) <= @afternoons()
+      or (@years.size == old @years.size and every chore in @plan { (old @plan).has(chore) })
+  }
 
 pub Life is Json
 
@@ -73,7 +78,11 @@ pub fn garden_after(years: [Year]) -> Garden {
   garden
 }
 
-pub fn Life.instructed(self) -> List<Chore> { orders_for(self).chores }
+pub fn Life.instructed(self) -> List<Chore> {
+  claim every chore in result { not @plan.has(chore) }
+
+  orders_for(self).chores
+}
 
 // All that's planned: your own chores, and then the instructed ones.
 pub fn Life.chores(self) -> List<Chore> { @plan + @instructed() }
@@ -129,11 +138,7 @@ pub fn Life.has_time_for(self, chore: Chore) -> Bool {
 // Returns false if the keeper hasn't the time.
 pub fn Life.add_chore(edit self, chore: Chore) -> Bool {
   claim result == old @has_time_for(chore)
-  claim if result {
-    @plan.has(chore) and @afternoons_left() >= 0
-  } else {
-    identical(self, old self)
-  }
+  claim if result { @plan.has(chore) and @can_do(@chores()) } else { identical(self, old self) }
 
   claim @years == old @years
   claim every other in old @plan { clashes(chore, other) or @plan.has(other) }
@@ -263,6 +268,12 @@ pub fn Life.live_year(edit self, ideas: [Chore] = []) {
       and year.instructed == old @instructed()
       and year.shelter == tended.shelter
       and every season: Season { year.meals.during(season) == tended.meal(old @day(season)) }
+  }
+
+  // A ring is fuller than its year allows only if your own plan already was, and then has no more.
+  claim if not old @is_complete() {
+    year = @years[old @years.size]
+    cost_of(year.chores, year.keeper) <= old @afternoons() or year.chores == old @plan
   }
 
   claim @plan.is_empty() and @skipped.is_empty() and @lines == old @lines

@@ -4,7 +4,7 @@
 import random
 import ./garden { Chore, Meal }
 import ./growth { Growth }
-import ./keepers { Keeper }
+import ./keepers { Keeper, afternoons_in }
 import ./life { Life, ring_sizes }
 import ./lines { Line }
 import ./orders { Verdict, orders_for }
@@ -34,6 +34,10 @@ table keeper_and_afternoons(date: Int) -> (Keeper, Int) {
   1994..=2002 => (:gareth, 1)
   2003..=2016 => (:ife, 2)
   else        => (:wren, 3)
+}
+
+test "every year has the afternoons that the model gives it" {
+  for date in 1927..=2026 { expect afternoons_in(date) == keeper_and_afternoons(date).1 }
 }
 
 table yields_and_years(plant: Plant) -> (List<Int>, Int) {
