@@ -131,13 +131,17 @@ instructions.
 
 **A ring brings back its year and the person responsible, who had only so many afternoons.**
 - Proved: the years run on from 1927, and each names the keeper of its date. No year's chores, nor the
-  plan for the next, take more than their keeper's afternoons, or decide one bed, crossing or
-  shelter twice.
+  plan for the next, decide one bed, crossing or shelter twice.
+- Proved: 1968 and 2023 have 1 afternoon, 2001 has 3, and every other year has its keeper's usual ones.
+- Proved of every change that the page saves: no chore is added to a plan or a ring, by you, a line or
+  a habit, unless the year has the afternoons for all of its chores. A plan or a ring can be fuller
+  only with chores that an earlier version planned, and never beyond its keeper's usual afternoons.
 - Proved: a new chore displaces only one for the same bed, crossing or shelter. A year names the
   chores that were planned for it, and the next starts with none of your own.
 - Proved: a keeper who's left to it keeps every chore that you planned, and the year's record names
   them all. They put nothing else in a bed that you planned, and choose no other shelter.
-- Only tested: each keeper's dates and afternoons, what a chore costs and whether there's time for it,
+- Only tested: each keeper's dates and usual afternoons, what a chore costs, that one of yours is taken
+  if it fits, and the years that Gareth remembers. So are the dots, the sentence and the introductions,
   that touching a ring shows its own year, even a hairline, and that a drag or a pinch chooses none.
 
 **Instructions never cost you a chore, dig up a living crop, or take an afternoon that isn't there.**
@@ -154,7 +158,7 @@ instructions.
   moving or striking out changes the list, and none of them changes a ring or a chore of yours.
 - Only tested: whether a bed is cut off, that a bare bed, a missing crossing or the wrong shelter does
   make its line due, that higher lines are served first, where a moved line lands, and that with no
-  lines the keepers do just what they did before.
+  lines the keepers do just what they did before, outside the three years that follow the diary.
 
 **With the switch on, a keeper lives no hungry year but the one in which you pressed the button.**
 - Proved: any other year that they live has a meal in all three seasons. One who stops has changed
@@ -176,14 +180,19 @@ instructions.
 - Not kept: the version just before instructions uses the same save, and drops what it doesn't know. If
   a tab that's still open on it saves her, or the page is rolled back, she keeps every band and chore
   but loses the list, the switch and the rings' "as instructed" marks. So reload any such tab.
+- Not kept: no version from before the afternoons followed the diary can read her once her own plan or
+  her ring for 2001 takes more than 1 afternoon. After a rollback, the cover says so, and she's left
+  as she is unless a new egg is hatched. A tab that's still open on such a version goes on with her as
+  it last read her. If it saves, she goes back to that year, and her later rings are only in the text
+  that it sets aside under `tortoise.unread`. So reload those tabs too.
 
 **A save that breaks the rules isn't read.**
-- Checked each time that one is read: what's proved above of the years' dates, keepers and afternoons
-  and of the plan, that nothing has two lines, that a ring marks only its own chores as instructed,
-  and that no band is wider or steeper than any care could make it. The cover then says that she
-  can't be read, and hatching a new egg sets the old text aside under `tortoise.unread`. A tab that's
-  already open goes on with the tortoise that it has, and sets the text aside at its next save without
-  a word.
+- Checked each time that one is read: what's proved above of the years' dates and keepers, that no ring
+  or plan decides a thing twice or takes more afternoons than any version has given its year, that
+  nothing has two lines, that a ring marks only its own chores as instructed, and that no band is
+  wider or steeper than any care could make it. The cover then says that she can't be read, and
+  hatching a new egg sets the old text aside under `tortoise.unread`. A tab that's already open goes
+  on with the tortoise that it has, and sets the text aside at its next save without a word.
   An earlier version's save that can't be read is reported in the same way, and is left where it is.
 - Proved: every life that the page makes passes those checks. Its trip through JSON is only tested.
 - Not checked: that a saved band follows from its saved meals and weather. It's taken as written, so
