@@ -278,6 +278,7 @@ pub fn Life.live_year(edit self, ideas: [Chore] = []) {
 
   claim @plan.is_empty() and @skipped.is_empty() and @lines == old @lines
 
+  prove could_have_been_planned(@chores() + ideas, @date())
   if not @is_complete() { @years.push(@outlook(ideas: ideas)) }
   (@plan, @skipped) = ([], [])
 }

@@ -52,6 +52,10 @@ pub fn orders_for(life: Life) -> Orders {
     }
 
     verdict = verdict_on(line, life, inherited, orders.chores)
+    prove if verdict == :planned {
+      every chore in life.plan + orders.chores { not line.is_about(chore) }
+    }
+
     if verdict == :planned { orders.chores.push(line.chore(life.weather().winter)) }
     orders.verdicts.push(verdict)
   }
