@@ -279,6 +279,7 @@ pub fn Life.live_year(edit self, ideas: [Chore] = []) {
   claim @plan.is_empty() and @skipped.is_empty() and @lines == old @lines
 
   prove could_have_been_planned(@chores() + ideas, @date())
+  prove @can_do(@chores() + ideas) or (ideas.is_empty() and @instructed().is_empty())
   if not @is_complete() { @years.push(@outlook(ideas: ideas)) }
   (@plan, @skipped) = ([], [])
 }

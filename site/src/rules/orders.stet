@@ -53,7 +53,8 @@ pub fn orders_for(life: Life) -> Orders {
 
     verdict = verdict_on(line, life, inherited, orders.chores)
     prove if verdict == :planned {
-      every chore in life.plan + orders.chores { not line.is_about(chore) }
+      (every chore in life.plan + orders.chores { not line.is_about(chore) })
+        and life.can_do(life.plan + orders.chores)
     }
 
     if verdict == :planned { orders.chores.push(line.chore(life.weather().winter)) }
