@@ -80,21 +80,23 @@ none, and nor has a tortoise that an earlier version saved.
 ## The rules
 
 The proofs are about site/src/rules and keeping.stet, for calls that return. They don't show that
-nothing panics, or that sizes far beyond a tortoise's don't overflow. All that's drawn is only
-tested, by reading back the page's markup. So are the figures for days, crops, crossings and keepers:
-rules/model.tests has its own copy of them, and compares whole centuries of random care and random
-instructions.
+nothing panics, or that sizes far beyond a tortoise's don't overflow. Three things are only tested,
+wherever a rule below relies on them:
+- All that's drawn. The tests read back the page's markup.
+- The figures for days, crops, crossings and keepers. rules/model.tests has its own copy of them, and
+  compares whole centuries of random care and random instructions.
+- Telling whether a chore or a line is for the same bed, crossing or shelter as another.
 
 **Each year adds exactly one band to every plate, and later care never rewrites it.**
 - Proved: until the century ends, living a year adds just one record. Nothing that can be done to a
   life changes an earlier record. A band moves every edge of every plate outward, and the size that a
   ring is drawn from doesn't depend on later years.
 - Proved of every change that the page saves: she's the same tortoise afterward, with every year that
-  she had, and she gains one just when that year was asked for and no keeper fetches you instead. The
-  one exception is parting with her, which needs a yes in a dialog. A change that names another
-  tortoise, or a year or a keeper that has gone, does nothing. The list and the switch name no year.
-  Tortoises are told apart by their seeds, of which there are a million.
-  The compiler checks that only `keeping.save` writes to storage.
+  she had, unless you've said yes to parting with her. She gains a year just when you ask for it and
+  no keeper fetches you instead. The compiler checks that only `keeping.save` writes to storage.
+- Proved: a change that was meant for another tortoise, or for a year or a keeper that has gone, does
+  nothing. A change to the list or the switch counts in any year. Tortoises are told apart by a random
+  number, of which there are a million.
 - Only tested: that each button names the tortoise and the year that were on the screen, that `save`
   stores the changed value, and that stale or busy tabs lose no years. Browsers have no lock on
   storage, so of two saves within a few milliseconds of each other, one may be lost.
@@ -132,10 +134,11 @@ instructions.
 **A ring brings back its year and the person responsible, who had only so many afternoons.**
 - Proved: the years run on from 1927, and each names the keeper of its date. No year's chores, nor the
   plan for the next, decide one bed, crossing or shelter twice.
-- Proved: 1968 and 2023 have 1 afternoon, 2001 has 3, and every other year has its keeper's usual ones.
+- Proved: the table of afternoons gives 1968 and 2023 one, 2001 three, and every other year its
+  keeper's usual ones. That each year's plan goes by this table is only tested.
 - Proved of every change that the page saves: no chore is added to a plan or a ring, by you, a line or
-  a habit, unless the year has the afternoons for all of its chores. A plan or a ring can be fuller
-  only with chores that an earlier version planned, and never beyond its keeper's usual afternoons.
+  a habit, unless all of its chores then fit in the year's afternoons. Chores that an earlier version
+  planned may take more, but never more than the keeper's usual afternoons.
 - Proved: a new chore displaces only one for the same bed, crossing or shelter. A year names the
   chores that were planned for it, and the next starts with none of your own.
 - Proved: a keeper who's left to it keeps every chore that you planned, and the year's record names
@@ -151,20 +154,23 @@ instructions.
 - Proved: the list calls a line planned just when its chore is among the instructed ones. If it gives
   your own chore, a skip or a lack of time as the reason why not, that's so. Any other line that's
   due is planned, unless it's for a bed that's said to be cut off.
-- Proved: whoever lives a year, its record has every instructed chore, and marks just those. A
-  keeper's habits touch nothing that has a line. Cancelling takes an instructed chore off the plan,
-  and each new year starts with nothing skipped.
+- Proved: whoever lives a year, its record has every instructed chore, and marks just those.
+  Cancelling takes an instructed chore off the plan, and each new year starts with nothing skipped.
+- Proved: a keeper's habits touch nothing for which a line is found. Finding it is only tested.
 - Proved: nothing has two lines, and a new one goes last or takes the old one's place. Only writing,
   moving or striking out changes the list, and none of them changes a ring or a chore of yours.
-- Only tested: whether a bed is cut off, that a bare bed, a missing crossing or the wrong shelter does
-  make its line due, that higher lines are served first, where a moved line lands, and that with no
-  lines the keepers do just what they did before, outside the three years that follow the diary.
+- Only tested: that a line plants the crop that it names, whether a bed is cut off, and that a bare
+  bed, a missing crossing or the wrong shelter does make its line due.
+- Only tested: that higher lines are served first, where a moved line lands, and that with no lines
+  the keepers do just what they did before, outside the three years that follow the diary.
 
 **With the switch on, a keeper lives no hungry year but the one in which you pressed the button.**
 - Proved: any other year that they live has a meal in all three seasons. One who stops has changed
   nothing that's saved. None stops in the year of the press, or with the switch off.
 - Only tested: that the button names the year that was on the screen, that a keeper who has fed her
   doesn't stop, and what the notice says.
+- Known fault: a keeper also fetches you when it's their own planting that would leave her hungry. The
+  notice then names a season whose card shows a meal. See REVIEWS.md.
 
 **A ring stays through a crash or a new version of the page, until you agree to part with her.**
 - Only tested: what's been saved outlasts a killed browser, and comes back a moment after the page
@@ -173,27 +179,30 @@ instructions.
 - Only tested: a tortoise that an earlier version saved opens whole, even in a full browser. She moves
   to the safer storage with the first change that's saved, and until then she's as that version left
   her. Only a goodbye clears her old save.
-- Proved of the choice between her two saves: the old one never overrides a year, a line or the
-  switch in the new one, or brings her back after a goodbye. If a tab that's still open on the earlier version has gone on from
-  every year in the new save, its years count. Otherwise what it does after her move is ignored, even
-  a goodbye or a new egg. That the page reads both saves and goes by this choice is only tested.
-- Not kept: the version just before instructions uses the same save, and drops what it doesn't know. If
-  a tab that's still open on it saves her, or the page is rolled back, she keeps every band and chore
-  but loses the list, the switch and the rings' "as instructed" marks. So reload any such tab.
-- Not kept: no version from before the afternoons followed the diary can read her once her own plan or
-  her ring for 2001 takes more than 1 afternoon. After a rollback, the cover says so, and she's left
-  as she is unless a new egg is hatched. A tab that's still open on such a version goes on with her as
-  it last read her. If it saves, she goes back to that year, and her later rings are only in the text
-  that it sets aside under `tortoise.unread`. So reload those tabs too.
+- Proved, once she has both an old save and a new one: the old one never overrides a year, a line or
+  the switch in the new one, or brings her back after a goodbye. A tab that's still open on the
+  earlier version writes the old one, which counts only if it has all of the new one's years and more.
+  Anything else that such a tab does is ignored, even a goodbye or a new egg. That the page reads both
+  saves and goes by this choice is only tested.
+- Not kept: years that are lived while the browser is full. The page says that it couldn't save them.
+- Not kept after a rollback to before instructions: the list, the switch and the rings' "as
+  instructed" marks, which go at the first save. She keeps every band and chore.
+- Not readable after a rollback to before the afternoons followed the diary: a tortoise whose own plan
+  or ring for 2001 takes more than 1 afternoon. The cover says so, and she's whole when you roll
+  forward, unless a new egg has been hatched meanwhile.
+- Reload any tab that's still open on either of those versions, since a save from it could drop
+  the list, or the rings that it can't read. When that was tried by hand, the save was refused with a
+  notice, but this is neither proved nor tested.
 
 **A save that breaks the rules isn't read.**
 - Checked each time that one is read: what's proved above of the years' dates and keepers, that no ring
   or plan decides a thing twice or takes more afternoons than any version has given its year, that
   nothing has two lines, that a ring marks only its own chores as instructed, and that no band is
   wider or steeper than any care could make it. The cover then says that she can't be read, and
-  hatching a new egg sets the old text aside under `tortoise.unread`. A tab that's already open goes
-  on with the tortoise that it has, and sets the text aside at its next save without a word.
-  An earlier version's save that can't be read is reported in the same way, and is left where it is.
+  hatching a new egg sets the old text aside under `tortoise.unread`. The page has no way to bring her
+  back from there. A tab that's already open goes on with the tortoise that it has, and sets the text
+  aside at its next save without a word. An earlier version's save that can't be read is reported in
+  the same way, and is left where it is.
 - Proved: every life that the page makes passes those checks. Its trip through JSON is only tested.
 - Not checked: that a saved band follows from its saved meals and weather. It's taken as written, so
   that a change to the rules can't rewrite it.
