@@ -57,3 +57,59 @@ All of this was on the built page in Chromium, and found nothing.
   ring just by it.
 - A killed browser, a full one, a save that's cut short under an open tab, one that's edited by hand,
   two unreadable saves in a row, and names with markup, emoji, right-to-left marks and "NAME".
+
+## 2027-01-08, of fa42633
+
+A second look at the same code, in the places that the review above left out. One small bug was found.
+It hides some words, and loses nothing. The bug above still stands, since no code has changed.
+
+### Bug: in a light high-contrast theme, the chosen season and the chosen shelter can't be read
+
+**Input.** Turn on forced colors with a light scheme, as a light contrast theme in Windows does. I used
+Chromium's emulation of `forced-colors: active` and `prefers-color-scheme: light`. Hatch an egg and go
+into the garden. Then touch "Shelter".
+
+**What it did.** Spring's card looks empty but for "She can walk 28 yards" and a bar. "Fair Spring",
+"Dandelions by the doorstep" and "5/10" are white on cream (#fff on #fffaee). Choosing the winter's card
+blanks that one instead. Among the shelters, the one that she's in is just a picture, so in a hard
+winter you can't read "The leaf pile" or "She'd sleep badly". A dark scheme shows all of these words.
+In both schemes, the strip of rings has no bands, and a spent afternoon's dot is nearly the same as a
+spare one's.
+
+**The right answer.** The words should be legible, as they are on the other cards. README.md says that
+the four cards "show just how the year would go", and here one of them doesn't, for the very people who
+have asked for more contrast.
+
+### For the owner to decide
+
+1. **The warning that she isn't being saved comes only once.** README.md says that the page tells you
+   of years that it couldn't save. It does, until you press "Dismiss", and then later failures say
+   nothing. In a full browser I dismissed it in 1948, played on to 1963, and a reload went back to 1947.
+   With site data blocked, which README.md doesn't mention, it comes at hatching. I dismissed it and
+   lived all 100 years with no further word, and a reload showed the cover. Should a sign stay on the
+   page for as long as she's unsaved?
+2. **On a slow device, years pass after you tap "Take over again",** and they can't be taken back. With
+   the processor slowed 4 times and 50 to 80 rings, up to 2 more were lived, and usually 1. Slowed 6 times,
+   3 were, in one try. At full speed it was at most 1, within 30 ms of the tap.
+3. **An instructed chore hides the news of a flood.** In an untended 1960, write lines for clover by the
+   doorstep and by the sundial, build the footbridge, and live the year. In 1961 the bridge is gone, and
+   the instructed clover stands where "The flood took the footbridge." would be. The winter's card did
+   foretell the flood.
+4. **Scrolling a phone from the strip of rings changes the ring.** A swipe straight up scrolled the page,
+   and also turned the memory from 2016 to 1976. README.md rules that out only for a drag on the shell.
+
+### What else was tried
+
+All of this was on the built page in Chromium, and found nothing.
+
+- Hatching an egg in the first moment after a crash: the egg goes, and her rings come back. Two crashes
+  in a row with two tabs, a clock that's put back a day, Back to a page that another tab has changed, a
+  script that's slow to load, and hatching over an unreadable save in a full browser.
+- The keyboard alone: the order of Tab, the focus after a dialog or a cancelled chore, and Enter held
+  down on "Start over" and on "Live".
+- A list of all 11 lines: Escape during a move, a drop outside the dialog, a line that another tab strikes
+  out during the drag, and a finger's drag to the end of the list on a phone.
+- A daybook of 100 years: each column sorted both ways, clicks on scrolled rows, and scrolling to every
+  row at six widths.
+- Centuries of violets, of strawberries, of sedum, of neglect and of habit, from above and from the side,
+  with their endings. Dark mode, and a whole century at each of 12 window sizes from 320 pixels wide.
