@@ -29,6 +29,13 @@ A *visit* is one turn, so you can live one year and come back tomorrow, or live 
 saved in the browser. She can't die, and even a year of lawn grass leaves a hairline, so every year
 is a growing year. The book ends at a hundred rings.
 
+## While she's unsaved
+
+If the browser is full or blocks site data, a sign says that she isn't saved, and that leaving would
+lose her latest years. It stands over the time buttons, in a new keeper's note and at the top of the
+ending. It can't be dismissed, and you can play on. The page tries again with each change, and every
+5 seconds, and the sign goes once she's saved whole. The cover has one for a goodbye that isn't saved.
+
 ## Afternoons that follow the diary
 
 Each keeper has the same afternoons every year, but for these three.
@@ -184,7 +191,9 @@ wherever a rule below relies on them:
   earlier version writes the old one, which counts only if it has all of the new one's years and more.
   Anything else that such a tab does is ignored, even a goodbye or a new egg. That the page reads both
   saves and goes by this choice is only tested.
-- Not kept: years that are lived while the browser is full. The page says that it couldn't save them.
+- Only tested: the sign shows whenever storage doesn't hold her as she's shown, and covers no control.
+- Not kept: years that are still unsaved when you leave. If another tab saves meanwhile, this one can't
+  save until it's reloaded, so its sign stays and the other tab's years are the ones that count.
 - Not kept after a rollback to before instructions: the list, the switch and the rings' "as
   instructed" marks, which go at the first save. She keeps every band and chore.
 - Not readable after a rollback to before the afternoons followed the diary: a tortoise whose own plan
@@ -200,8 +209,8 @@ wherever a rule below relies on them:
   nothing has two lines, that a ring marks only its own chores as instructed, and that no band is
   wider or steeper than any care could make it. The cover then says that she can't be read, and
   hatching a new egg sets the old text aside under `tortoise.unread`. The page has no way to bring her
-  back from there. A tab that's already open goes on with the tortoise that it has, and sets the text
-  aside at its next save without a word. An earlier version's save that can't be read is reported in
+  back from there. A tab that's already open goes on with the tortoise that it has, says that she
+  isn't saved, and sets the text aside at its next change. An earlier version's save that can't be read is reported in
   the same way, and is left where it is.
 - Proved: every life that the page makes passes those checks. Its trip through JSON is only tested.
 - Not checked: that a saved band follows from its saved meals and weather. It's taken as written, so
@@ -219,7 +228,7 @@ It's also proved that every kind of winter has just one shelter in which she sle
 | art/, views/ | The pictures, and the parts of the page |
 | keeping.stet, passing.stet | The saved tortoise, and time as it passes on the screen |
 
-test/crash.mjs kills a real Chromium, which it finds on the PATH or by CHROME_PATH.
+The scripts in test/ drive a real Chromium, which they find on the PATH or by CHROME_PATH.
 
 The page uses Stet's look, icons, dialog, tabs, toasts, extra/zoomable, extra/gestures,
 extra/sortable and extra/data_table. It leaves out widgets/tooltips, since the garden's labels have to

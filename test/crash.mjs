@@ -60,9 +60,7 @@ scenario("an old save doesn't undo a goodbye that came just before a crash", asy
 // Unlike a page test's, a real browser that's full still takes a write that makes room.
 scenario("a full browser opens an old save, keeps it, and can still part with her", async browser => {
   await openOldSave(browser)
-  await browser.run(`for (let size = 2 ** 22; size >= 1; size /= 2) {
-    try { localStorage.filler = (localStorage.filler ?? "") + "x".repeat(size) } catch {}
-  }`)
+  await browser.fillStorage()
   for (const label of ["Live 1950", "Skip ahead"]) await browser.click(label)
   await browser.open()
   await browser.until(`document.body.innerText.includes("Tansy, with 23 rings")`)

@@ -8,12 +8,14 @@ import ./rules/life { Life, cost_of }
 import ./rules/lines { Line }
 import ./rules/weather { Season }
 
+const time_between_tries = 5s
+
 // `greeted` is the latest keeper whose note has been read.
 data Saved is Json { life: Life? = none, greeted: Keeper? = none }
 
 // Only `:unsent` outlasts a killed browser. This is none until the first change, and never after,
 // so a goodbye can't be mistaken for a tortoise who has yet to be moved here.
-live new_save = storage.slot<Saved?>("tortoise", none, area: :unsent)
+live new_save = storage.slot<Saved?>("tortoise", none, area: :unsent, shows_notice: false)
 
 // Where earlier versions of the page kept her.
 live old_save = storage.slot("tortoise", Saved {})
@@ -26,6 +28,20 @@ pub live life = @saved.life
 
 pub live is_save_unreadable =
   @new_save.is_unreadable or (@new_save.value is none and @old_save.is_unreadable)
+
+// Whether a reload would lose what the page shows. A tab goes on with the tortoise that it has when
+// her save stops being readable.
+pub live is_unsaved = @new_save.has_failed or (@life is not none and @new_save.is_unreadable)
+
+// Any change saves the whole of her, but at the ending there's none left to make.
+task save_once_there_is_room {
+  run while @new_save.has_failed
+
+  loop {
+    await sleep(time_between_tries)
+    save(:nothing)
+  }
+}
 
 pub live has_new_keeper = @life is some(life) and @saved.greeted != life.keeper()
 
@@ -77,7 +93,7 @@ pub fn leave_year_to_keeper(shown: Life) -> Bool {
 pub fn part_with(seed: Int) { save(:for_tortoise(seed, :part)) }
 
 // Every tortoise has the same dates and keepers, so a deed has to name her by her seed.
-type Change = hatch(name: Text, seed: Int) | for_tortoise(seed: Int, deed: Deed)
+type Change = nothing | hatch(name: Text, seed: Int) | for_tortoise(seed: Int, deed: Deed)
 
 type Deed =
   | greet(Keeper)
@@ -250,6 +266,7 @@ fn Saved.apply(edit self, change: Change) {
   }
 
   match change {
+    :nothing => {}
     :hatch(name, seed) => if @life is none { @life = Life(name, seed) }
     :for_tortoise(seed, deed) => if edit @life is some(life) and life.seed == seed {
       match deed {

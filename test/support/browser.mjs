@@ -2,7 +2,7 @@
 // to kill its browser.
 import { spawn } from "node:child_process"
 import { once } from "node:events"
-import { mkdtempSync, readFileSync, rmSync } from "node:fs"
+import { mkdirSync, mkdtempSync, readFileSync, rmSync, writeFileSync } from "node:fs"
 import { createServer } from "node:http"
 import { tmpdir } from "node:os"
 import { extname, join } from "node:path"
@@ -51,6 +51,13 @@ class Browser {
     await this.until(`location.pathname == "${path}" && document.readyState == "complete"`)
   }
 
+  // Chooses "Don't allow sites to save data", before the browser first starts.
+  blockSiteData() {
+    mkdirSync(join(this.profile, "Default"))
+    const preferences = { profile: { default_content_setting_values: { cookies: 2 } } }
+    writeFileSync(join(this.profile, "Default", "Preferences"), JSON.stringify(preferences))
+  }
+
   async #start() {
     const flags = ["--headless", "--no-sandbox", "--remote-debugging-pipe", `--user-data-dir=${this.profile}`]
     this.#process = spawn(process.env.CHROME_PATH || "chromium", flags, {
@@ -94,6 +101,13 @@ class Browser {
     const button = `[...document.querySelectorAll("button:not([aria-disabled=true])")]
       .find(it => (it.ariaLabel ?? it.textContent) == ${JSON.stringify(label)})`
     await this.until(`(it => (it?.click(), !!it))(${button})`)
+  }
+
+  // Takes up all the room that the site has left, under the key "filler".
+  async fillStorage() {
+    await this.run(`for (let size = 2 ** 22; size >= 1; size /= 2) {
+      try { localStorage.filler = (localStorage.filler ?? "") + "x".repeat(size) } catch {}
+    }`)
   }
 
   async kill() { await this.#end(({ pid }) => process.kill(-pid, "SIGKILL")) }

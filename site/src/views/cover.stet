@@ -2,6 +2,7 @@ import unicode
 import ../art/portraits { Cameo }
 import ../keeping
 import ../rules/keepers { Keeper }
+import ./unsaved { UnsavedSign }
 
 pub view Cover(elder_name: Str) {
   var typed = "Tansy"
@@ -34,6 +35,7 @@ pub view Cover(elder_name: Str) {
     if keeping.is_save_unreadable {
       <p class="alert warning">"The tortoise that was saved in this browser can't be read."</p>
     }
+    <UnsavedSign/>
     <form on.submit={if not @name.is_empty() { keeping.hatch(@name) }}>
       <label>"Her name" <input maxlength="20" autocomplete="off" value={edit @typed}/></label>
       <button class="primary" disabled={@name.is_empty()}>"Hatch the egg"</button>

@@ -6,9 +6,11 @@ import ../rules/keepers { Keeper }
 import ../rules/life { Life }
 import ../rules/plants { Plant }
 import ../story/legacy { favorite_food, tell_legacy, tell_lifetime }
+import ./unsaved { UnsavedSign }
 
 pub view Ending(life: Life) {
   <section class="ending">
+    <UnsavedSign/>
     <svg class="finale" viewBox="-130 -68 260 84" aria-hidden="true">
       <ellipse cy="2" rx="126" ry="12" fill="#bfd394"/>
       for x in [-108, -88, -68, 76, 96, 112] {

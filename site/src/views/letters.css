@@ -21,3 +21,4 @@ blockquote {
 
 cite { display: block; margin-top: 0.4rem; font-size: 1rem; text-align: end }
 .primary { width: 100%; margin-top: 1rem }
+.letter :global(.unsaved) { margin-top: 1rem }

@@ -4,6 +4,7 @@ import widgets/dialog
 import ../art/portraits { Cameo }
 import ../rules/keepers { Keeper }
 import ../story/cast { calling, character_of, note_for, signature_for, tell_afternoons }
+import ./unsaved { UnsavedSign }
 
 pub view Handover(keeper: Keeper, name: Str, on.close) {
   <dialog.AlertDialog class="letter" aria-label="A new keeper" on.close={on.close()}>
@@ -14,6 +15,7 @@ pub view Handover(keeper: Keeper, name: Str, on.close) {
         <h2>"{keeper.full_name()}, {calling(keeper)}"</h2>
       </div>
     </div>
+    <UnsavedSign/>
     <blockquote>{note_for(keeper, name)}<cite>{signature_for(keeper)}</cite></blockquote>
     <p>
       "{keeper.first_name} can spare "

@@ -16,6 +16,7 @@ import ./garden_map { GardenMap }
 import ./instructions { Instructions }
 import ./pickers { SeedPicker, ShelterPicker }
 import ./plan { Plan }
+import ./unsaved { UnsavedSign }
 
 type Picking = nothing | crop(Bed) | shelter
 
@@ -43,6 +44,7 @@ pub view Visit(life: Life) {
       <Almanac life={life} outlook={@outlook} shown={passing.season} on.show={show(value)}/>
     </div>
     if passing.is_fetched { <FetchNotice life={life}/> }
+    <UnsavedSign/>
     <footer>
       <ComingBand outlook={@outlook}/>
       <TimeButtons life={life}/>

@@ -1,0 +1,32 @@
+#!/usr/bin/env node
+// A real browser that refuses to keep her.
+import assert from "node:assert/strict"
+import { test } from "node:test"
+import { withBrowser } from "./support/browser.mjs"
+
+const sign = `document.querySelector(".visit .unsaved")?.innerText.includes("Tansy isn't saved")`
+
+const scenario = (title, steps) => test(title, { timeout: 120_000 }, () => withBrowser(steps))
+
+scenario("case 2: with site data blocked, the sign is there in 1927 and in 1940", async browser => {
+  browser.blockSiteData()
+  await browser.open()
+  await assert.rejects(browser.run("localStorage"), /SecurityError/)
+  for (const label of ["Hatch the egg", "Go into the garden"]) await browser.click(label)
+  await browser.until(sign)
+  for (const label of ["Leave it to Edith till 1939", "Go into the garden"]) await browser.click(label)
+  await browser.until(`document.querySelector("hgroup h2").textContent == "1940" && ${sign}`)
+})
+
+scenario("the sign comes when the browser fills, and goes when room is made", async browser => {
+  await browser.open()
+  for (const label of ["Hatch the egg", "Go into the garden"]) await browser.click(label)
+  assert.ok(!(await browser.run(sign)))
+  await browser.fillStorage()
+  for (const label of ["Live 1927", "Skip ahead"]) await browser.click(label)
+  await browser.until(sign)
+  await browser.run("delete localStorage.filler")
+  await browser.until(`!${sign}`)
+  await browser.open()
+  await browser.until(`document.body.innerText.includes("Tansy, with 1 ring:")`)
+})
