@@ -1,4 +1,6 @@
-import test_tabs { BrowserTab, css, open_tab }
+import json { Json }
+import random
+import test_tabs { BrowserTab, css, open_tab, wait }
 import ../helpers { instructed, save_of, untended_until }
 import ../rules/life { Life }
 
@@ -85,4 +87,80 @@ test "case 4: a save that's cut short is never offered, and is left alone" {
   expect offers(tab).is_empty()
   for label in ["Start over", "Say goodbye"] { tab.click(label) }
   expect offers(tab).is_empty() and tab.stored(:unsent, "tortoise.unread") == cut_short
+}
+
+data Kept is Json { life: Life }
+
+fn kept(tab: BrowserTab) -> Life {
+  json.decode<Kept>(tab.stored(:unsent, "tortoise") else panic("she's saved")).life
+}
+
+fn live_a_year(tab: BrowserTab) {
+  tab.click(css("footer .primary"))
+  tab.click("Skip ahead")
+  wait(1s)
+}
+
+fn offer_of(life: Life) -> Text { "{life.name}, with {life.age().with_noun("ring", "rings")}," }
+
+type Step =
+  | live_a_year
+  | roll_back
+  | damage_the_save
+  | start_over
+  | take_back
+  | say_goodbye
+  | reload
+
+test "through any run of rollbacks, every tortoise can be had back whole until you part with her" {
+  set_time_limit(300s)
+  var rng = random.new(each(0..6)), waiting = List<Life>()
+  tab = open_tab("/")
+  hatch(tab, "Tansy")
+  for turn in 0..20 {
+    var expected: Life? = kept(tab)
+    says_yes = rng.below(3) > 0
+    answer = if says_yes { "Say goodbye" } else { "Keep her" }
+    match Step.all[rng.below(Step.all.size)] {
+      :live_a_year => {
+        live_a_year(tab)
+        if edit expected is some(life) { life.live_year() }
+      }
+      :roll_back => {
+        waiting.push(kept(tab))
+        hatch_over(tab, save_of(kept(tab)), "Egg {turn}")
+        expected = none
+      }
+      :damage_the_save => {
+        hatch_over(tab, save_of(kept(tab))[..30], "Egg {turn}")
+        expected = none
+      }
+      :start_over => {
+        for label in ["Start over", answer] { tab.click(label) }
+        if says_yes {
+          hatch(tab, "Egg {turn}")
+          expected = none
+        }
+      }
+      :take_back => if not waiting.is_empty() {
+        for label in ["Take her back", answer] { tab.click(label) }
+        if says_yes { expected = waiting.pop() }
+      }
+      :say_goodbye => if not waiting.is_empty() {
+        for label in ["Say goodbye to her", answer] { tab.click(label) }
+        if says_yes { _ = waiting.pop() }
+      }
+      :reload => tab.reload()
+    }
+
+    expect if expected is some(life) { kept(tab) == life } else { kept(tab).name == "Egg {turn}" }
+    expect offers(tab).first() == waiting.last().map(offer_of)
+  }
+
+  for life in reverse waiting {
+    for label in ["Take her back", "Say goodbye"] { tab.click(label) }
+    expect kept(tab) == life
+  }
+
+  expect offers(tab).is_empty()
 }
