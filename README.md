@@ -36,6 +36,18 @@ lose her latest years. It stands over the time buttons, in a new keeper's note a
 ending. It can't be dismissed, and you can play on. The page tries again with each change, and every
 5 seconds, and the sign goes once she's saved whole. The cover has one for a goodbye that isn't saved.
 
+## A tortoise who was set aside
+
+A version of the page that can't read her sets her aside when it hatches an egg. Once she can be read,
+the page offers her back by name and rings, on the cover or above whoever you have. You can play on.
+
+- "Take her back" asks you to part with any present tortoise, and she returns with her rings, plan,
+  list and switch. "Say goodbye to her" asks too, and ends the offer. Either question stops time.
+- One is offered at a time: the latest that can be read. An earlier one waits until you've taken that
+  one back or said goodbye to her. What can't be read isn't offered, and is left alone.
+- A copy of your present tortoise that has no ring but hers isn't offered. It's cleared once she's
+  saved, or when you part with her.
+
 ## Afternoons that follow the diary
 
 Each keeper has the same afternoons every year, but for these three.
@@ -198,7 +210,12 @@ wherever a rule below relies on them:
   instructed" marks, which go at the first save. She keeps every band and chore.
 - Not readable after a rollback to before the afternoons followed the diary: a tortoise whose own plan
   or ring for 2001 takes more than 1 afternoon. The cover says so, and she's whole when you roll
-  forward, unless a new egg has been hatched meanwhile.
+  forward. If a new egg has been hatched meanwhile, she's offered back.
+- Proved: while a set-aside save that has been read has a ring that the present tortoise hasn't, someone
+  is offered. She returns just as she was set aside, and only where there's no tortoise. Nothing asks
+  to part with the present one or the offered one without your yes.
+- Only tested: finding and reading the set-aside saves, that the latest is the one offered, and that
+  one is cleared only by a goodbye or once she's saved.
 - Reload any tab that's still open on either of those versions, since a save from it could drop
   the list, or the rings that it can't read. When that was tried by hand, the save was refused with a
   notice, but this is neither proved nor tested.
@@ -208,8 +225,8 @@ wherever a rule below relies on them:
   or plan decides a thing twice or takes more afternoons than any version has given its year, that
   nothing has two lines, that a ring marks only its own chores as instructed, and that no band is
   wider or steeper than any care could make it. The cover then says that she can't be read, and
-  hatching a new egg sets the old text aside under `tortoise.unread`. The page has no way to bring her
-  back from there. A tab that's already open goes on with the tortoise that it has, says that she
+  hatching a new egg sets the old text aside under `tortoise.unread`, or `tortoise.unread.2` and so on.
+  A tab that's already open goes on with the tortoise that it has, says that she
   isn't saved, and sets the text aside at its next change. An earlier version's save that can't be read is reported in
   the same way, and is left where it is.
 - Proved: every life that the page makes passes those checks. Its trip through JSON is only tested.

@@ -28,6 +28,7 @@ body { background: var(--cloth); color: var(--ink) }
 .left-page { display: flex; flex-direction: column; padding: 0.4rem clamp(0.75rem, 2vw, 2rem) 1rem }
 /* The garden gives up this much height, so that the time buttons stay on the screen. */
 .left-page:has(.unsaved) { --sign-room: 2.5rem }
+.left-page:has(.offer) { --offer-room: 3.25rem }
 .running-head { display: flex; align-items: center; gap: 0.25rem; color: var(--faded) }
 .running-head h1 { margin: 0 auto 0 0; font-size: 1rem; font-style: italic; font-weight: 400; letter-spacing: 0.02em }
 .left-page button:where(:not(.plain, .primary, .ghost, .small, .lines *)) { border: 1px solid var(--rule); background: var(--leaf) }

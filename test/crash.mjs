@@ -12,11 +12,13 @@ const rings = browser => browser.run(`[...document.querySelectorAll(".plate:firs
 
 const shows = (browser, text) => browser.run(`document.body.innerText.includes(${JSON.stringify(text)})`)
 
-// Tansy in 1950, as an earlier version of the page saved her, long enough ago to be on disk.
+// Tansy in 1950, as an earlier version of the page saved her.
+const oldSave = readFileSync(new URL("support/old_save.json", import.meta.url), "utf8")
+
+// She was saved long enough ago to be on disk.
 async function openOldSave(browser) {
-  const text = readFileSync(new URL("support/old_save.json", import.meta.url), "utf8")
   await browser.open("/rain.svg")
-  await browser.run(`localStorage.setItem("tortoise", ${JSON.stringify(text)})`)
+  await browser.run(`localStorage.setItem("tortoise", ${JSON.stringify(oldSave)})`)
   await browser.quit()
   await browser.open()
 }
@@ -55,6 +57,18 @@ scenario("an old save doesn't undo a goodbye that came just before a crash", asy
   for (const label of ["Start over", "Say goodbye"]) await browser.click(label)
   await crash(browser)
   assert.ok(await shows(browser, "Hatch the egg"))
+})
+
+scenario("a tortoise who was taken back just before a crash is there, and isn't offered again", async browser => {
+  await browser.open()
+  for (const label of ["Hatch the egg", "Go into the garden"]) await browser.click(label)
+  await browser.run(`localStorage.setItem(Object.keys(localStorage).find(it => it.endsWith("tortoise")) + ".unread", ${JSON.stringify(oldSave)})`)
+  await browser.quit()
+  await browser.open()
+  for (const label of ["Take her back", "Say goodbye"]) await browser.click(label)
+  await crash(browser)
+  assert.ok(await shows(browser, "Tansy, with 23 rings:"))
+  assert.ok(!(await shows(browser, "Take her back")))
 })
 
 // Unlike a page test's, a real browser that's full still takes a write that makes room.

@@ -5,6 +5,7 @@ import ./rules/habits { century_by_habit }
 import ./views/cover { Cover }
 import ./views/ending { Ending }
 import ./views/letters { Handover }
+import ./views/offer { Offer }
 import ./views/reader { Reader }
 import ./views/running_head { RunningHead }
 import ./views/visit { Visit }
@@ -13,7 +14,7 @@ import ./views/visit { Visit }
 claim never uses Storage.set except [keeping.save]
 
 claim before keeping.save(change) {
-  change is not :for_tortoise(_, :part) or dialog.confirm returned true
+  change is not :for_tortoise(_, :part) | :part_with_offered(_) or dialog.confirm returned true
 }
 
 // She's on the cover, so that there's a whole shell to read before one's own has grown.
@@ -24,6 +25,7 @@ view Page() {
     if keeping.life is some(life) {
       <div class="left-page">
         <RunningHead name={life.name} seed={life.seed}/>
+        if keeping.offered is some(offered) { <Offer offered={offered}/> }
         if life.is_complete() { <Ending life={life}/> } else { <Visit life={life}/> }
       </div>
       <Reader name={life.name} years={life.years}/>

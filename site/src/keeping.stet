@@ -43,6 +43,31 @@ task save_once_there_is_room {
   }
 }
 
+// Before a version of the page saves over a text that it can't read, the slot copies that to the
+// first free one of "tortoise.unread", "tortoise.unread.2" and so on.
+const aside_prefix = "tortoise.unread"
+
+data SetAside { key: Text, saved: Saved }
+
+var set_aside = read_set_aside()
+live other_tabs = storage.watch(aside_prefix, on.outside_change: @set_aside = read_set_aside())
+live offer = offer_among(@set_aside, @life)
+pub live offered = @offer?.life
+
+// Those that can be read now, from the earliest to the latest.
+fn read_set_aside() -> List<SetAside> {
+  var found = List<SetAside>()
+  for key in Storage.keys(:unsent).sorted_by(it => (it.size, it[..])) {
+    if key.starts_with(aside_prefix)
+        and Storage.get(:unsent, key) is some(text)
+        and json.try_decode<Saved>(text) is some(saved) {
+      found.push(SetAside { key, saved })
+    }
+  }
+
+  found
+}
+
 pub live has_new_keeper = @life is some(life) and @saved.greeted != life.keeper()
 
 pub fn hatch(name: Str) { save(:hatch(name, Random.below(1_000_000))) }
@@ -92,8 +117,24 @@ pub fn leave_year_to_keeper(shown: Life) -> Bool {
 // The seed is that of the tortoise who was named in the question.
 pub fn part_with(seed: Int) { save(:for_tortoise(seed, :part)) }
 
+// `present` is the seed of the tortoise that you've agreed to part with for her, if there was one.
+pub fn take_back(shown: Life, present: Int?) {
+  @set_aside = read_set_aside()
+  returning = copy @offer else return
+  if returning.life != shown { return }
+  if present is some(seed) { part_with(seed) }
+  save(:bring_back(returning))
+}
+
+pub fn part_with_offered(shown: Life) { save(:part_with_offered(shown)) }
+
 // Every tortoise has the same dates and keepers, so a deed has to name her by her seed.
-type Change = nothing | hatch(name: Text, seed: Int) | for_tortoise(seed: Int, deed: Deed)
+type Change =
+  | nothing
+  | hatch(name: Text, seed: Int)
+  | bring_back(Saved)
+  | part_with_offered(Life)
+  | for_tortoise(seed: Int, deed: Deed)
 
 type Deed =
   | greet(Keeper)
@@ -110,6 +151,11 @@ type Deed =
 
 // The claims in app.stet leave no other way to change what's saved.
 fn save(change: Change) {
+  if change is :part_with_offered(life) { return clear_copies_of(life) }
+  if change is :for_tortoise(seed, :part) and @life is some(life) and life.seed == seed {
+    clear_copies_of(life)
+  }
+
   @old_save.read_again()
   earlier = @inherited
 
@@ -120,6 +166,47 @@ fn save(change: Change) {
     next.apply(change)
     it = next
   })
+
+  // One who's been taken back stays set aside too, until she's safely saved.
+  if not @is_unsaved and @life is some(life) { clear_copies_of(life) }
+}
+
+// Empties each set-aside save that has no ring but hers. Its key stays taken, so that the next one
+// to be set aside still comes last.
+fn clear_copies_of(life: Life) {
+  for aside in read_set_aside() {
+    if aside.saved.is_copy_of(life) { _ = Storage.set(:unsent, aside.key, json.encode(Saved {})) }
+  }
+
+  @set_aside = read_set_aside()
+}
+
+fn Saved.is_copy_of(self, life: Life) -> Bool {
+  claim result == (@life is some(was) and carries_on(was, life))
+
+  @life is some(was) and (was.name, was.seed) == (life.name, life.seed)
+    and was.age() <= life.age() and life.years[..was.age()] == was.years
+}
+
+// The latest tortoise to be set aside, unless she's here already with every ring.
+fn offer_among(set_aside: [SetAside], present: Life?) -> Saved? {
+  claim if result is some(offer) {
+    offer.life is not none and any aside in set_aside { aside.saved == offer }
+  }
+
+  // There's an offer for as long as any ring is set aside and nowhere else.
+  claim if result is none {
+    every aside in set_aside {
+      if aside.saved.life is some(was) { present is some(now) and carries_on(was, now) }
+    }
+  }
+
+  for aside in reverse set_aside {
+    is_here = present is some(life) and aside.saved.is_copy_of(life)
+    if aside.saved.life is not none and not is_here { return aside.saved }
+  }
+
+  none
 }
 
 // Which of her two saves the page goes by. A tab that has been open since an earlier version still
@@ -175,6 +262,9 @@ fn Saved.apply(edit self, change: Change) {
       @life is some(now) and carries_on(was, now)
     }
   }
+
+  // She returns just as she was set aside.
+  claim if old @life is none and change is :bring_back(returning) { self == returning }
 
   // A year passes just when it's asked for: for her, and by its own date or its own keeper,
   // unless that keeper would fetch you.
@@ -266,7 +356,8 @@ fn Saved.apply(edit self, change: Change) {
   }
 
   match change {
-    :nothing => {}
+    :nothing | :part_with_offered(_) => {}
+    :bring_back(returning) => if @life is none { self = returning }
     :hatch(name, seed) => if @life is none { @life = Life(name, seed) }
     :for_tortoise(seed, deed) => if edit @life is some(life) and life.seed == seed {
       match deed {

@@ -2,6 +2,7 @@ import unicode
 import ../art/portraits { Cameo }
 import ../keeping
 import ../rules/keepers { Keeper }
+import ./offer { Offer }
 import ./unsaved { UnsavedSign }
 
 pub view Cover(elder_name: Str) {
@@ -36,6 +37,7 @@ pub view Cover(elder_name: Str) {
       <p class="alert warning">"The tortoise that was saved in this browser can't be read."</p>
     }
     <UnsavedSign/>
+    if keeping.offered is some(offered) { <Offer offered={offered}/> }
     <form on.submit={if not @name.is_empty() { keeping.hatch(@name) }}>
       <label>"Her name" <input maxlength="20" autocomplete="off" value={edit @typed}/></label>
       <button class="primary" disabled={@name.is_empty()}>"Hatch the egg"</button>

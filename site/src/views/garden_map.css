@@ -2,7 +2,7 @@
   position: relative;
   container-type: inline-size;
   /* It's kept small enough that the year's button is on the screen with it. */
-  width: min(100%, max(28rem, (100dvh - 23.5rem - var(--sign-room, 0rem)) * 1.6));
+  width: min(100%, max(28rem, (100dvh - 23.5rem - var(--sign-room, 0rem) - var(--offer-room, 0rem)) * 1.6));
   margin-inline: auto;
   overflow: clip;
   border-radius: 12px;

@@ -1,7 +1,7 @@
 import json { Json }
 import random
 import test_tabs { BrowserTab, css, open_tab, wait }
-import ../helpers { instructed, save_of, untended_until }
+import ../helpers { instructed, open_with, save_of, untended_until }
 import ../rules/life { Life }
 
 with test_tabs
@@ -87,6 +87,112 @@ test "case 4: a save that's cut short is never offered, and is left alone" {
   expect offers(tab).is_empty()
   for label in ["Start over", "Say goodbye"] { tab.click(label) }
   expect offers(tab).is_empty() and tab.stored(:unsent, "tortoise.unread") == cut_short
+}
+
+fn young_tansy() -> Life { untended_until(1930) }
+
+fn moss_over_young_tansy() -> BrowserTab {
+  tab = open_tab("/")
+  hatch_over(tab, save_of(young_tansy()), "Moss")
+  tab
+}
+
+test "from the cover she's taken back with no question, and a save that can't be read is kept" {
+  set_time_limit(120s)
+  tab = moss_over_young_tansy()
+  tab.store(:unsent, "tortoise", "broken")
+  tab.reload()
+  tab.click("Take her back")
+  expect kept(tab) == young_tansy() and tab.count(css("dialog")) == 0 and offers(tab).is_empty()
+  expect tab.stored(:unsent, "tortoise.unread.2") == "broken"
+}
+
+test "taken back in a full browser, she stays set aside until she's saved or parted with" {
+  set_time_limit(120s)
+  tab = moss_over_young_tansy()
+  tab.set_storage_full(true)
+  for label in ["Take her back", "Say goodbye"] { tab.click(label) }
+  live_a_year(tab)
+  expect keeps(tab, "Tansy, with 4 rings") and offers(tab).is_empty()
+  expect tab.has_text(css(".unsaved"), "Tansy isn't saved")
+  tab.set_storage_full(false)
+  then = each("leave", "wait", "part")
+  if then == "wait" { wait(5s) }
+  if then != "leave" {
+    for label in ["Start over", "Say goodbye"] { tab.click(label) }
+  }
+
+  tab.reload()
+  expect offers(tab).first() == if then == "leave" { "Tansy, with 3 rings," } else { none }
+}
+
+test "a yes costs no tortoise but the one that it named, and none if the offer has gone" {
+  set_time_limit(120s)
+  tab = moss_over_young_tansy()
+  tab.click("Take her back")
+  is_heard = each(true, false)
+  if each(true, false) {
+    pebble = Life("Pebble", 2)
+    tab.store(:unsent, "tortoise", save_of(pebble), is_heard: is_heard)
+    tab.click("Say goodbye")
+    expect kept(tab) == pebble and offers(tab) == ["Tansy, with 3 rings,"]
+  } else {
+    tab.store(:unsent, "tortoise.unread", "\{}", is_heard: is_heard)
+    tab.click("Say goodbye")
+    expect kept(tab).name == "Moss" and offers(tab).is_empty() and tab.count(css("dialog")) == 0
+  }
+}
+
+test "two tabs that both take her back lose no year that she has lived since" {
+  set_time_limit(120s)
+  (first, second) = (moss_over_young_tansy(), open_tab("/"))
+  for tab in [first, second] { tab.click("Take her back") }
+  first.click("Say goodbye")
+  live_a_year(first)
+  second.click("Say goodbye")
+  expect offers(second).is_empty()
+  expect keeps(second, "Tansy, with 4 rings") and kept(first) == untended_until(1931)
+}
+
+test "she's offered in place of her own younger self, and of a namesake" {
+  set_time_limit(120s)
+  tab = open_with(each(untended_until(1928), untended_until(1935, seed: 2)))
+  tab.store(:unsent, "tortoise.unread", save_of(young_tansy()))
+  live_a_year(tab)
+  expect offers(tab) == ["Tansy, with 3 rings,"]
+  for label in ["Take her back", "Say goodbye"] { tab.click(label) }
+  expect kept(tab) == young_tansy() and offers(tab).is_empty()
+}
+
+test "the tenth to be set aside is later than the ninth" {
+  tab = open_with(young_tansy())
+  for i in [9, 10] {
+    tab.store(:unsent, "tortoise.unread.{i}", save_of(Life("Egg {i}", i)))
+  }
+
+  expect offers(tab) == ["Egg 10, with 0 rings,"]
+}
+
+test "no year passes behind either question" {
+  set_time_limit(120s)
+  tab = moss_over_young_tansy()
+  tab.click("Leave it to Edith till 1939")
+  tab.click(each("Take her back", "Say goodbye to her"))
+  wait(10s)
+  expect kept(tab).age() == 0
+}
+
+test "the offer fits a phone with the widest name, and leaves the time buttons on a laptop's screen" {
+  set_time_limit(120s)
+  tab = open_with(young_tansy())
+  tab.store(:unsent, "tortoise.unread", save_of(Life("W".repeat(20), 2)))
+  tab.resize(1280, 720)
+  buttons = tab.bounding_box(css(".visit footer"))
+  expect buttons.y + buttons.height <= 720.0
+  tab.resize(320, 640)
+  expect not tab.overflows_horizontally(css("html"))
+  for label in ["Start over", "Say goodbye", "Say goodbye to her"] { tab.click(label) }
+  expect not tab.overflows_horizontally(css("html, dialog"))
 }
 
 data Kept is Json { life: Life }
