@@ -2,6 +2,7 @@ import json
 import ../helpers
 import ./keepers { afternoons_in }
 import ./lines { Line }
+import ./year { Year }
 
 fn mean_band(life: Life, keeper: Keeper) -> Int {
   years = life.years.filter(year => year.keeper == keeper)
@@ -156,4 +157,34 @@ test "case 7: Dolly fetches you in any life's weather, unless there's clover" (s
   expect with_clover.add_chore(:plant(:doorstep, :clover))
   leave(edit with_clover)
   expect with_clover.date() == 1975
+}
+
+fn by_habit_until(date: Int, seed: Int) -> Life {
+  var life = Life("Tansy", seed)
+  while life.date() < date { live_by_habit(edit life) }
+  life
+}
+
+fn eaten(year: Year) -> List<Text> {
+  Season.all.map(season => year.meals.during(season)?.plant.name else "lawn")
+}
+
+test "in 1928 Edith passes over the violets that would take autumn's dandelions" {
+  var life = by_habit_until(1928, 1)
+  life.set_fetching(each(true, false))
+  expect not would_fetch(life, 1927)
+  live_by_habit(edit life)
+  expect life.years[1].chores == [:move_to(:cellar), :plant(:rockery, :sedum)]
+  expect eaten(life.years[1]) == ["dandelions", "strawberries", "dandelions"]
+}
+
+test "in 2005 Ife feeds the hungry summer, and leaves autumn its dandelions" {
+  var life = by_habit_until(2005, 11)
+  cards = life.outlook().meals
+  expect cards.summer is none and cards.autumn is some(meal) and meal.bed == :doorstep
+  live_by_habit(edit life)
+  year = life.years[78]
+  expect year.chores.size == 2 and year.chores.has(:plant(:sundial, :strawberries))
+  expect year.chores.has(:plant(:rockery, :violets)) and not eaten(year).has("lawn")
+  expect year.meals.autumn == cards.autumn and eaten(year)[2] == "dandelions"
 }

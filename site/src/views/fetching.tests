@@ -100,3 +100,13 @@ test "a keeper who has forgotten the garden names all three seasons" {
     "Gareth has fetched you, because Tansy would have only lawn grass in spring, summer and autumn.",
   ]
 }
+
+test "Edith doesn't fetch you about the autumn meal that 1928's card shows, or dig it up" {
+  tab = open_with(untended_until(1927))
+  if each(true, false) { tab.click(switch) }
+  tab.click("Leave it to Edith till 1939")
+  wait(1s)
+  expect notice(tab).is_empty()
+  expect tab.texts(css(".memory h3")) == ["1928 · Edith Marlowe, schoolmistress"]
+  expect tab.texts(css(".memory li"))[2].ends_with("autumn: Dandelions by the doorstep")
+}
