@@ -184,8 +184,10 @@ fn clear_copies_of(life: Life) {
 fn Saved.is_copy_of(self, life: Life) -> Bool {
   claim result == (@life is some(was) and carries_on(was, life))
 
-  @life is some(was) and (was.name, was.seed) == (life.name, life.seed)
-    and was.age() <= life.age() and life.years[..was.age()] == was.years
+  @life is some(was)
+    and (was.name, was.seed) == (life.name, life.seed)
+    and was.age() <= life.age()
+    and life.years[..was.age()] == was.years
 }
 
 // The latest tortoise to be set aside, unless she's here already with every ring.
@@ -287,6 +289,14 @@ fn Saved.apply(edit self, change: Change) {
       not may_stop or every season: Season { now.years[was.age()].meals.during(season) is not none }
     } else {
       identical(self, old self) and (may_stop or seed != was.seed or not was.is_kept_by(keeper))
+    }
+  }
+
+  // Whoever lives the year, she has a meal in every season whose card showed one.
+  claim if old @life is some(was) and @life is some(now) and now.age() > was.age() {
+    every season: Season {
+      was.outlook().meals.during(season) is none
+        or now.years[was.age()].meals.during(season) is not none
     }
   }
 

@@ -23,6 +23,12 @@ pub fn ideas_of(life: Life) -> List<Chore> {
   claim result.is_empty() or life.can_do(life.chores() + result)
   claim every chore in result { not life.has_line_for(chore) }
 
+  // No idea costs her a meal that a season's card shows.
+  claim every season: Season {
+    life.outlook().meals.during(season) is none
+      or life.outlook(ideas: result).meals.during(season) is not none
+  }
+
   // No chore is undone by another: what was to go in a bed is all that goes in it, and so on.
   claim every planned in life.chores() {
     every chore in result {
@@ -104,6 +110,8 @@ pub fn live_by_habit(edit life: Life) { life.live_year(ideas: ideas_of(life)) }
 
 // The seasons in which she'd have only lawn grass this year, even with the keeper's own ideas.
 pub fn hungry_seasons(life: Life) -> List<Season> {
+  claim every season in result { life.outlook().meals.during(season) is none }
+
   meals = life.outlook(ideas: ideas_of(life)).meals
   Season.all.filter(season => meals.during(season) is none)
 }

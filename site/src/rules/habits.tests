@@ -188,3 +188,20 @@ test "in 2005 Ife feeds the hungry summer, and leaves autumn its dandelions" {
   expect year.chores.has(:plant(:rockery, :violets)) and not eaten(year).has("lawn")
   expect year.meals.autumn == cards.autumn and eaten(year)[2] == "dandelions"
 }
+
+test "whatever you've planned or written, a keeper leaves her every meal that the cards show" (
+  seed: u16,
+  wishes: List<Chore>,
+  lines: List<Line>,
+) {
+  set_time_limit(120s)
+  var life = helpers.instructed(Life("Tansy", seed), lines)
+  for age in 0..13 {
+    if wishes.get(age) is some(chore) { _ = life.add_chore(chore) }
+    (cards, named) = (life.outlook().meals, hungry_seasons(life))
+    live_by_habit(edit life)
+    for season in Season.all.filter(it => cards.during(it) is not none) {
+      expect life.years[age].meals.during(season) is not none and not named.has(season)
+    }
+  }
+}
