@@ -90,6 +90,8 @@ none, and nor has a tortoise that an earlier version saved.
 - "Live" and "Leave it to" both carry the chores out, and the ring tells which were instructed. A
   keeper's habits get only the afternoons that remain, and leave alone whatever has a line, even a
   skipped one. A crossing that they build by habit opens a bed to its line from the next year.
+- A keeper passes over any idea of their own that, with what's planned so far, would leave only lawn
+  grass in a season whose card shows a meal, and goes on to their next best.
 - With "Fetch me if she'd go hungry" on, a keeper who's left to it stops before any year in which,
   even with their own ideas, some season would have only lawn grass. Their ideas aren't left in its
   plan. The year in which you press the button is always lived. The switch is off at first, and is
@@ -181,15 +183,20 @@ wherever a rule below relies on them:
 - Only tested: that a line plants the crop that it names, whether a bed is cut off, and that a bare
   bed, a missing crossing or the wrong shelter does make its line due.
 - Only tested: that higher lines are served first, where a moved line lands, and that with no lines
-  the keepers do just what they did before, outside the three years that follow the diary.
+  the keepers do just what they did before, outside the three years that follow the diary and those in
+  which they now pass over an idea.
 
 **With the switch on, a keeper lives no hungry year but the one in which you pressed the button.**
 - Proved: any other year that they live has a meal in all three seasons. One who stops has changed
   nothing that's saved. None stops in the year of the press, or with the switch off.
 - Only tested: that the button names the year that was on the screen, that a keeper who has fed her
   doesn't stop, and what the notice says.
-- Known fault: a keeper also fetches you when it's their own planting that would leave her hungry. The
-  notice then names a season whose card shows a meal. See REVIEWS.md.
+
+**Leaving her to a keeper never makes a season hungry when its card showed a meal.**
+- Proved of every year that the page saves, with the switch on or off: she has a meal in each season
+  for which the plan gave one. The seasons that the notice is given are ones for which it gives none.
+- Only tested: that the cards and the notice show those, and that the keeper goes on to their next best
+  idea.
 
 **A ring stays through a crash or a new version of the page, until you agree to part with her.**
 - Only tested: what's been saved outlasts a killed browser, and comes back a moment after the page

@@ -51,7 +51,9 @@ pub fn ideas_of(life: Life) -> List<Chore> {
   inherited = life.inherited_garden()
   for crossing in Crossing.all {
     chore = Chore.build(crossing)
-    if not inherited.crossings.has(crossing) and would_add(life, planned, [chore]) {
+    if not inherited.crossings.has(crossing)
+        and would_add(life, planned, [chore])
+        and keeps_her_meals(life, planned[..] + [chore]) {
       planned.push(chore)
     }
   }
@@ -68,9 +70,18 @@ fn would_add(life: Life, planned: [Chore], chores: [Chore]) -> Bool {
     )
 }
 
+// Whether she'd still have a meal, after these chores, in every season whose card shows one.
+fn keeps_her_meals(life: Life, chores: [Chore]) -> Bool {
+  cards = life.outlook().meals
+  meals = life.meals_in(life.inherited_garden().after(chores))
+  Season.all.all(season => cards.during(season) is none or meals.during(season) is not none)
+}
+
 // The chores that would do the most good for each afternoon, if any would do good.
 fn best_idea(life: Life, planned: [Chore]) -> List<Chore>? {
-  claim if result is some(chores) { would_add(life, planned, chores) }
+  claim if result is some(chores) {
+    would_add(life, planned, chores) and keeps_her_meals(life, planned + chores)
+  }
 
   garden = life.inherited_garden().after(planned)
   as_it_is = promise(life, garden)
@@ -78,7 +89,9 @@ fn best_idea(life: Life, planned: [Chore]) -> List<Chore>? {
   for chores in ideas {
     if not would_add(life, planned, chores) { continue }
     gain = (promise(life, garden.after(chores)) - as_it_is) / cost_of(chores, life.keeper())
-    if gain > best_gain { (best, best_gain) = (chores, gain) }
+    if gain > best_gain and keeps_her_meals(life, planned + chores) {
+      (best, best_gain) = (chores, gain)
+    }
   }
 
   best

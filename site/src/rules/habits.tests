@@ -66,9 +66,10 @@ fn fingerprint(life: Life) -> Int {
 }
 
 // A century by habit, but for the three years that follow the diary, which get the chores that they
-// had before they did.
+// had before they did. So does the one year in which her keeper used to dig up a meal.
 fn century_as_before(
   seed: Int,
+  dug_up: (Int, List<Chore>),
   in_1968: List<Chore> = [],
   in_2023: List<Chore> = [],
   is_meddled_with: Bool = false,
@@ -82,7 +83,14 @@ fn century_as_before(
     if is_meddled_with and age % 7 == 0 { _ = life.add_chore(:build(Crossing.all[age % 4])) }
     if life.date() == 1968 { life = helpers.with_old_plan(life, in_1968) }
     if life.date() == 2023 { life = helpers.with_old_plan(life, in_2023) }
-    if life.date() is 1968 | 2001 | 2023 { life.live_year() } else { live_by_habit(edit life) }
+    if life.date() == dug_up.0 {
+      (cards, meals) = (life.outlook().meals, life.outlook(ideas: dug_up.1).meals)
+      expect cards.autumn is not none and meals.autumn is none
+      life = helpers.with_old_plan(life, dug_up.1)
+    }
+
+    is_as_planned = life.date() is 1968 | 2001 | 2023 or life.date() == dug_up.0
+    if is_as_planned { life.live_year() } else { live_by_habit(edit life) }
   }
 
   life
@@ -92,12 +100,20 @@ fn century_as_before(
 test "with no lines, keepers do what they always did in the other years, and those lives still open" {
   set_time_limit(120s)
   lives = [
-    century_as_before(1, in_1968: [:plant(:pondside, :strawberries)], in_2023: [
-      :build(:ramp), :plant(:rockery, :sedum),
-    ]),
-    century_as_before(2, in_2023: [:build(:plank)]),
+    century_as_before(
+      1,
+      (1928, [:move_to(:cellar), :plant(:rockery, :sedum), :plant(:doorstep, :violets)]),
+      in_1968: [:plant(:pondside, :strawberries)],
+      in_2023: [:build(:ramp), :plant(:rockery, :sedum)],
+    ),
+    century_as_before(
+      2,
+      (1928, [:move_to(:shed), :plant(:rockery, :sedum), :plant(:doorstep, :violets)]),
+      in_2023: [:build(:plank)],
+    ),
     century_as_before(
       7,
+      (2012, [:plant(:sundial, :violets)]),
       in_2023: [
         :plant(:sundial, :violets), :plant(:rockery, :strawberries), :plant(:meadow, :violets),
       ],

@@ -39,7 +39,7 @@ test "every column is in view and nothing in it is cut short, even on a phone" {
   tab = open_tab("/")
   tab.resize(each(360, 1000), 820)
   for label in ["Daybook", "Slant", "Slant"] { tab.click(label) }
-  expect tab.texts(css(".daybook td"))[5] == "10, steeply raised"
+  expect tab.texts(css(".daybook td"))[5] == "12, steeply raised"
   expect not tab.overflows_horizontally(css(".daybook, .daybook th, .daybook td"))
   (book, slant) =
     (tab.bounding_box(css(".daybook")), tab.bounding_box(css(".daybook th:last-child")))
