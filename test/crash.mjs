@@ -1,7 +1,6 @@
 #!/usr/bin/env node
 // Kills a real browser, and looks at what's left when it's opened again.
 import assert from "node:assert/strict"
-import { readFileSync } from "node:fs"
 import { test } from "node:test"
 import { setTimeout as sleep } from "node:timers/promises"
 import { withBrowser } from "./support/browser.mjs"
@@ -11,17 +10,6 @@ const rings = browser => browser.run(`[...document.querySelectorAll(".plate:firs
   .slice(0, -1).map(it => it.getAttribute("d") + it.getAttribute("fill"))`)
 
 const shows = (browser, text) => browser.run(`document.body.innerText.includes(${JSON.stringify(text)})`)
-
-// Tansy in 1950, as an earlier version of the page saved her.
-const oldSave = readFileSync(new URL("support/old_save.json", import.meta.url), "utf8")
-
-// She was saved long enough ago to be on disk.
-async function openOldSave(browser) {
-  await browser.open("/rain.svg")
-  await browser.run(`localStorage.setItem("tortoise", ${JSON.stringify(oldSave)})`)
-  await browser.quit()
-  await browser.open()
-}
 
 async function crash(browser) {
   await sleep(2000)
@@ -46,14 +34,14 @@ scenario("her newest rings outlast a killed browser", async browser => {
 
 // The crash undoes her move, so for a moment the page opens on the old save alone.
 scenario("an old save doesn't override the year that was lived just before a crash", async browser => {
-  await openOldSave(browser)
+  await browser.openOldSave()
   for (const label of ["Live 1950", "Skip ahead"]) await browser.click(label)
   await crash(browser)
   assert.ok(await shows(browser, "Tansy, with 24 rings"))
 })
 
 scenario("an old save doesn't undo a goodbye that came just before a crash", async browser => {
-  await openOldSave(browser)
+  await browser.openOldSave()
   for (const label of ["Start over", "Say goodbye"]) await browser.click(label)
   await crash(browser)
   assert.ok(await shows(browser, "Hatch the egg"))
@@ -62,7 +50,7 @@ scenario("an old save doesn't undo a goodbye that came just before a crash", asy
 scenario("a tortoise who was taken back just before a crash is there, and isn't offered again", async browser => {
   await browser.open()
   for (const label of ["Hatch the egg", "Go into the garden"]) await browser.click(label)
-  await browser.run(`localStorage.setItem(Object.keys(localStorage).find(it => it.endsWith("tortoise")) + ".unread", ${JSON.stringify(oldSave)})`)
+  await browser.setOldSaveAside()
   await browser.quit()
   await browser.open()
   for (const label of ["Take her back", "Say goodbye"]) await browser.click(label)
@@ -73,7 +61,7 @@ scenario("a tortoise who was taken back just before a crash is there, and isn't 
 
 // Unlike a page test's, a real browser that's full still takes a write that makes room.
 scenario("a full browser opens an old save, keeps it, and can still part with her", async browser => {
-  await openOldSave(browser)
+  await browser.openOldSave()
   await browser.fillStorage()
   for (const label of ["Live 1950", "Skip ahead"]) await browser.click(label)
   await browser.open()

@@ -1,0 +1,71 @@
+#!/usr/bin/env node
+// The page in a light contrast theme and a dark one, which a page test has no way to turn on.
+import assert from "node:assert/strict"
+import { test } from "node:test"
+import { withBrowser } from "./support/browser.mjs"
+import { look } from "./support/pixels.mjs"
+
+// The words in view whose ink doesn't stand out from what's behind it. A dialog hides all others.
+const faintWords = browser => look(browser, (colorsIn, contrast) => {
+  const texts = document.createTreeWalker(document.querySelector("dialog[open]") ?? document.body, NodeFilter.SHOW_TEXT)
+  const faint = []
+  let seen = 0
+  while (texts.nextNode()) {
+    const { data, parentElement: parent } = texts.currentNode
+    if (!/\w/.test(data) || parent.closest(".sr-only") || !parent.checkVisibility()) continue
+    const range = new Range()
+    range.selectNode(texts.currentNode)
+    const frame = (parent.closest(".daybook") ?? document.documentElement).getBoundingClientRect()
+    for (const box of range.getClientRects()) {
+      if (box.width < 4 || box.bottom > Math.min(frame.bottom, innerHeight) || box.top < Math.max(frame.top, 0)) continue
+      const [paper, ...inks] = colorsIn(box)
+      if (!inks.some(ink => contrast(ink, paper) >= 4.5)) faint.push(data)
+      seen += 1
+    }
+  }
+  return seen > 0 ? faint : ["There are no words at all."]
+})
+
+// The contrast between the commonest colors of two elements.
+const difference = (browser, ...selectors) => look(browser, (colorsIn, contrast, ...selectors) =>
+  contrast(...selectors.map(it => colorsIn(document.querySelector(it).getBoundingClientRect())[0])), ...selectors)
+
+function inBothThemes(title, steps) {
+  for (const scheme of ["light", "dark"]) {
+    test(`${title}, in a ${scheme} theme`, { timeout: 180_000 }, () => withBrowser(async browser => {
+      await browser.openOldSave()
+      await browser.send("Emulation.setDeviceMetricsOverride", { width: 1280, height: 900, deviceScaleFactor: 2, mobile: false })
+      const media = { "forced-colors": "active", "prefers-color-scheme": scheme, "prefers-reduced-motion": "reduce" }
+      await browser.send("Emulation.setEmulatedMedia", { features: Object.entries(media).map(([name, value]) => ({ name, value })) })
+      for (const label of ["Cancel New ramp", "Doorstep bed", "Clover"]) await browser.click(label)
+      await steps(browser)
+    }))
+  }
+}
+
+// Presses with the mouse, which then stays over what it pressed.
+async function press(browser, selector) {
+  const { x, y } = await browser.run(`(it => ({ x: it.x + it.width / 2, y: it.y + it.height / 2 }))(
+    document.querySelector(${JSON.stringify(selector)}).getBoundingClientRect())`)
+  for (const type of ["mouseMoved", "mousePressed", "mouseReleased"]) {
+    await browser.send("Input.dispatchMouseEvent", { type, x, y, button: "left", clickCount: 1 })
+  }
+}
+
+inBothThemes("case 7: the chosen card and shelter can be read and stand out, and so do bands and dots", async browser => {
+  assert.ok(await difference(browser, ".afternoons .spent", ".afternoons span:not(.spent)") >= 3)
+  const bands = await look(browser, colorsIn => [...document.querySelectorAll(".bands span")]
+    .map(it => colorsIn(it.getBoundingClientRect())[0]))
+  assert.ok(new Set(bands).size >= 12, "her 23 bands have many colors")
+
+  for (const season of ["spring", "summer", "autumn", "winter"]) {
+    await press(browser, `.season.${season}`)
+    assert.deepEqual(await faintWords(browser), [])
+    if (season == "winter") {
+      assert.ok(await difference(browser, ".choice[aria-pressed=true]", ".choice[aria-pressed=false]") >= 3)
+      await browser.click("Leave it")
+      assert.deepEqual(await faintWords(browser), [])
+    }
+    assert.ok(await difference(browser, `.season.${season}`, ".season[aria-current=false]") >= 3)
+  }
+})
