@@ -69,3 +69,41 @@ inBothThemes("case 7: the chosen card and shelter can be read and stand out, and
     assert.ok(await difference(browser, `.season.${season}`, ".season[aria-current=false]") >= 3)
   }
 })
+
+// Whatever is chosen, or is nothing but a patch of color, and has been painted like the page itself.
+const blanks = browser => look(browser, (colorsIn, contrast) => {
+  const [paper] = colorsIn({ x: 0, y: 0, width: 4, height: 4 })
+  const chosen = ":is([aria-current=true], [aria-pressed=true], [aria-selected=true])"
+  const patch = "span:empty:not(.spent, .reigns *, .sr-only)"
+  return [...document.querySelectorAll(`${chosen}:not(.marker), .marker${chosen} .tag, ${patch}`)].filter(it => {
+    const box = it.getBoundingClientRect()
+    if (box.width < 3 || box.top < 0 || box.bottom > innerHeight) return false
+    return contrast(colorsIn(box)[0], paper) < (it.matches(patch) ? 1.2 : 3)
+  }).map(it => it.className || it.parentElement.className)
+})
+
+inBothThemes("on every screen, each word can be read, and no choice or patch of color is blank", async browser => {
+  async function check(...labels) {
+    for (const label of labels) await browser.click(label)
+    const isCovered = await browser.run(`!!document.querySelector("dialog[open]")`)
+    const faults = { faint: await faintWords(browser), blank: isCovered ? [] : await blanks(browser) }
+    assert.deepEqual(faults, { faint: [], blank: [] }, `after ${labels}: ${JSON.stringify(faults)}`)
+  }
+
+  await check()
+  await check("Cancel Clover by the doorstep", "Build a ramp")
+  await check("Sundial bed")
+  await check("Leave it", "Shelter")
+  await check("Leave it", "Instructions", "Write it down")
+  await check("Close", "Help")
+  await check("Close", "From the side")
+  await check("Daybook", "1930")
+  await check("From above", "Start over")
+  await check("Say goodbye")
+  await check("Hatch the egg")
+  await browser.setOldSaveAside()
+  await browser.open()
+  await check("Go into the garden")
+  await browser.fillStorage()
+  await check("Take her back", "Say goodbye")
+})
