@@ -29,6 +29,10 @@ A *visit* is one turn, so you can live one year and come back tomorrow, or live 
 saved in the browser. She can't die, and even a year of lawn grass leaves a hairline, so every year
 is a growing year. The book ends at a hundred rings.
 
+In a contrast theme, light or dark, what's chosen takes the theme's highlight, the strip's bands keep
+their own colors, and a spare afternoon's dot is filled where a spent one is hollow. That's tested on
+the pixels that Chromium paints when it emulates such a theme, and hasn't been tried on Windows.
+
 ## While she's unsaved
 
 If the browser is full or blocks site data, a sign says that she isn't saved, and that leaving would

@@ -43,11 +43,11 @@ function inBothThemes(title, steps) {
   }
 }
 
-// Presses with the mouse, which then stays over what it pressed.
-async function press(browser, selector) {
+// The mouse then stays where it is, so the styles for hovering count too.
+async function useMouse(browser, selector, ...presses) {
   const { x, y } = await browser.run(`(it => ({ x: it.x + it.width / 2, y: it.y + it.height / 2 }))(
     document.querySelector(${JSON.stringify(selector)}).getBoundingClientRect())`)
-  for (const type of ["mouseMoved", "mousePressed", "mouseReleased"]) {
+  for (const type of ["mouseMoved", ...presses]) {
     await browser.send("Input.dispatchMouseEvent", { type, x, y, button: "left", clickCount: 1 })
   }
 }
@@ -59,9 +59,11 @@ inBothThemes("case 7: the chosen card and shelter can be read and stand out, and
   assert.ok(new Set(bands).size >= 12, "her 23 bands have many colors")
 
   for (const season of ["spring", "summer", "autumn", "winter"]) {
-    await press(browser, `.season.${season}`)
+    await useMouse(browser, `.season.${season}`, "mousePressed", "mouseReleased")
     assert.deepEqual(await faintWords(browser), [])
     if (season == "winter") {
+      await useMouse(browser, ".choice[aria-pressed=true]")
+      assert.deepEqual(await faintWords(browser), [])
       assert.ok(await difference(browser, ".choice[aria-pressed=true]", ".choice[aria-pressed=false]") >= 3)
       await browser.click("Leave it")
       assert.deepEqual(await faintWords(browser), [])
@@ -70,7 +72,7 @@ inBothThemes("case 7: the chosen card and shelter can be read and stand out, and
   }
 })
 
-// Whatever is chosen, or is nothing but a patch of color, and has been painted like the page itself.
+// Whatever is chosen, or is nothing but a patch of color, and has been painted like what it lies on.
 const blanks = browser => look(browser, (colorsIn, contrast) => {
   const [paper] = colorsIn({ x: 0, y: 0, width: 4, height: 4 })
   const chosen = ":is([aria-current=true], [aria-pressed=true], [aria-selected=true])"
@@ -78,11 +80,13 @@ const blanks = browser => look(browser, (colorsIn, contrast) => {
   return [...document.querySelectorAll(`${chosen}:not(.marker), .marker${chosen} .tag, ${patch}`)].filter(it => {
     const box = it.getBoundingClientRect()
     if (box.width < 3 || box.top < 0 || box.bottom > innerHeight) return false
-    return contrast(colorsIn(box)[0], paper) < (it.matches(patch) ? 1.2 : 3)
+    if (!it.matches(patch)) return contrast(colorsIn(box)[0], paper) < 3
+    const card = it.closest("button")
+    return contrast(colorsIn(box)[0], card ? colorsIn(card.getBoundingClientRect())[0] : paper) < 1.2
   }).map(it => it.className || it.parentElement.className)
 })
 
-inBothThemes("on every screen, each word can be read, and no choice or patch of color is blank", async browser => {
+inBothThemes("from the cover to each dialog, every word can be read, and no choice or patch of color is blank", async browser => {
   async function check(...labels) {
     for (const label of labels) await browser.click(label)
     const isCovered = await browser.run(`!!document.querySelector("dialog[open]")`)
@@ -98,6 +102,10 @@ inBothThemes("on every screen, each word can be read, and no choice or patch of 
   await check("Close", "Help")
   await check("Close", "From the side")
   await check("Daybook", "1930")
+  for (const chosen of [".row-link[aria-current=true]", "[aria-selected=true]", ".marker[aria-pressed=true]"]) {
+    await useMouse(browser, chosen)
+    await check()
+  }
   await check("From above", "Start over")
   await check("Say goodbye")
   await check("Hatch the egg")

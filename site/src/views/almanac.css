@@ -39,3 +39,11 @@ small b { color: #a53a22 }
 @media (max-width: 560px) {
   .almanac { grid-template-columns: 1fr 1fr }
 }
+
+/* Stet's look gives what's chosen the theme's ink for a highlight, so it needs that paper too. */
+@media (forced-colors: active) {
+  .season[aria-current="true"] { border-color: CanvasText; outline-color: CanvasText; background: Highlight; color: HighlightText; box-shadow: none }
+  .track { outline: 1px solid; background: none; color: ButtonText; forced-color-adjust: none }
+  .gauge .track span { background: currentColor }
+  [aria-current="true"] :is(small, b, .track) { color: HighlightText }
+}

@@ -15,3 +15,7 @@
   .daybook :global(th button) { gap: 0; margin-inline: 0; padding-inline: 0; font-size: inherit }
   .daybook :global(th svg) { width: 0.7rem }
 }
+
+@media (forced-colors: active) {
+  .daybook .row-link[aria-current="true"] { outline-color: CanvasText; color: HighlightText }
+}

@@ -41,3 +41,7 @@ b { position: absolute; top: 8%; right: -12%; padding: 0 0.45em; border: 1px sol
   .doorstep .tag { margin-left: 7cqw }
   .rockery .tag { margin-left: 5cqw }
 }
+
+@media (forced-colors: active) {
+  .marker[aria-pressed="true"] .tag { background: linear-gradient(Highlight 0 0) Canvas; color: HighlightText }
+}

@@ -25,3 +25,8 @@ small { color: var(--faded); font-size: 0.8rem }
 s { color: var(--faded); text-decoration-color: #a53a22; white-space: pre }
 .footing { display: flex; align-items: center; gap: 1rem; margin-top: 0.75rem }
 .footing p { flex: 1; margin: 0; color: var(--faded); font-size: 0.9rem; line-height: 1.25 }
+
+/* Stet's look gives what's chosen the theme's ink for a highlight, so it needs that paper too. */
+@media (forced-colors: active) {
+  .choices .choice[aria-pressed="true"] { border-color: CanvasText; outline-color: CanvasText; background: Highlight; color: HighlightText; box-shadow: none }
+}

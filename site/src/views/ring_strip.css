@@ -8,3 +8,10 @@
 .reigns span { border-top: 3px solid }
 .names { display: flex; height: 1.15em; font-size: clamp(0.65rem, 1vw, 0.8rem); line-height: 1.15 }
 .names span { min-width: max-content; padding-inline: 3px; box-shadow: inset 1px 0 }
+
+/* The bands are a picture of her shell, so they keep their own colors in a contrast theme. */
+@media (forced-colors: active) {
+  .bands, .reigns { forced-color-adjust: none }
+  .bands { outline: 1px solid CanvasText; background: none }
+  .bands .current { outline-color: CanvasText }
+}

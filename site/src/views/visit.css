@@ -25,3 +25,10 @@ footer .primary { min-width: 7rem }
   hgroup p { font-size: inherit }
   .promise { flex-basis: 100% }
 }
+
+@media (forced-colors: active) {
+  .afternoons span, .swatch { forced-color-adjust: none }
+  .afternoons span { border-color: CanvasText; background: CanvasText }
+  .afternoons .spent { background: none; opacity: 1 }
+  .swatch { outline-color: CanvasText }
+}
