@@ -21,7 +21,9 @@ been tried only in Chromium.
 - **Read the shell.** Touch a ring, zoom in, drag along the strip or sort the daybook. Good years are
   wide and golden. Spring's food swells the front, summer's the flanks and autumn's the back, and
   uneven care raises peaks that show from the side. A click or a tap chooses the ring where it came
-  down, even if it strays by 4 pixels. Dragging or pinching the shell leaves the chosen ring as it was.
+  down, even if it strays by 4 pixels. Dragging or pinching the shell leaves the chosen ring as it was,
+  and so does a swipe that scrolls the page. So on the strip, a finger chooses when it lifts, or once it
+  has gone 16 pixels along.
   Lean years are dark, so their rings and seams are drawn in pale lines. Hairlines still need
   magnifying to be told apart, so every tenth ring's line is bolder.
 
@@ -170,7 +172,8 @@ wherever a rule below relies on them:
   them all. They put nothing else in a bed that you planned, and choose no other shelter.
 - Only tested: each keeper's dates and usual afternoons, what a chore costs, that one of yours is taken
   if it fits, and the years that Gareth remembers. So are the dots, the sentence and the introductions,
-  that touching a ring shows its own year, even a hairline, and that a drag or a pinch chooses none.
+  that touching a ring shows its own year, even a hairline, and that a drag or a pinch on the shell
+  chooses none. Nor does a swipe that scrolls, wherever it starts.
 
 **Instructions never cost you a chore, dig up a living crop, or take an afternoon that isn't there.**
 - Proved: instructed chores fit in the afternoons that yours leave, and none is for the same thing as

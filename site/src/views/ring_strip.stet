@@ -4,10 +4,39 @@ import ../rules/year { Year }
 import ../shapes/strip { heart_width, horn_from, ring_at, ring_widths, start_of, strip_width }
 import ../shapes/tints { Coloring, hue_of, is_lean, ring_tints }
 
+// A browser lets a finger stray by up to 15 pixels before it decides whether to scroll.
+const slack = 16.0
+
 pub view RingStrip(years: List<Year>, coloring: Coloring, ring: Int, on.touch: Int) {
   var is_dragging = false
 
+  // Where a finger or a pen came down, for as long as it may yet turn out to be scrolling.
+  var undecided: PointerEvent? = none
+
   fn step(change: Int) { on.touch((ring + change).clamp(0, years.size)) }
+
+  fn choose(pointer: PointerEvent) { on.touch(ring_at(years, pointer.x / pointer.width)) }
+
+  fn press(pointer: PointerEvent) {
+    if pointer.touch or pointer.pen {
+      @undecided = pointer
+    } else {
+      @is_dragging = pointer.button == 0
+      choose(pointer)
+    }
+  }
+
+  fn follow(pointer: PointerEvent) {
+    if @undecided is some(start) and start.id == pointer.id {
+      across = (pointer.client_x - start.client_x).abs()
+      down = (pointer.client_y - start.client_y).abs()
+      if max(across, down) >= slack { (@is_dragging, @undecided) = (across > down, none) }
+    }
+
+    if @is_dragging { choose(pointer) }
+  }
+
+  fn let_go() { (@is_dragging, @undecided) = (false, none) }
 
   <div class="ring-strip">
     <button class="ghost icon" aria-label="Earlier ring" on.click={step(-1)}>
@@ -30,13 +59,13 @@ pub view RingStrip(years: List<Year>, coloring: Coloring, ring: Int, on.touch: I
       }
       on.keydown.left.prevent={step(-1)}
       on.keydown.right.prevent={step(1)}
-      on.pointerdown={
-        @is_dragging = event.button == 0
-        on.touch(ring_at(years, event.x / event.width))
+      on.pointerdown={press(event)}
+      on.pointermove={follow(event)}
+      on.pointerup={
+        if @undecided?.id == event.id { choose(event) }
+        let_go()
       }
-      on.pointermove={if @is_dragging { on.touch(ring_at(years, event.x / event.width)) }}
-      on.pointerup={@is_dragging = false}
-      on.pointercancel={@is_dragging = false}
+      on.pointercancel={let_go()}
     >
       <Slice years={years} coloring={coloring} ring={ring}/>
     </div>

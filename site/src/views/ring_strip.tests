@@ -9,11 +9,10 @@ fn year_shown(tab: BrowserTab) -> Text { tab.texts(css(".memory h3"))[0][..4] }
 
 fn page_top(tab: BrowserTab) -> F64 { tab.bounding_box(css(".book")).y }
 
-// The year of the band that's drawn this far along the strip.
-fn year_at(tab: BrowserTab, x: F64) -> Text {
-  at = tab.bounding_box(slider).x + x
-  ring = tab.bounding_boxes(css(".bands span")).find_last_where(band => band.x <= at)
-  "{1926 + (ring else panic("it's on the strip"))}"
+// How far along the strip the middle of this year's band is drawn.
+fn spot_of(tab: BrowserTab, date: Int) -> F64 {
+  band = tab.bounding_box(css(".bands span:nth-child({date - 1925})"))
+  band.x + band.width / 2.0 - tab.bounding_box(slider).x
 }
 
 // The window is short, so that the page can scroll either way from the strip.
@@ -27,7 +26,7 @@ fn on_a_phone(date: Int) -> BrowserTab {
 test "case 8: a swipe up from the strip only scrolls, and a tap or a drag along it chooses" {
   set_time_limit(180s)
   tab = on_a_phone(2017)
-  (middle, was_at) = (tab.bounding_box(slider).width / 2.0, page_top(tab))
+  (middle, was_at) = (spot_of(tab, 1968), page_top(tab))
   tab.finger_down(slider, middle, 15)
   expect year_shown(tab) == "2016"
   tab.finger_move(slider, middle, -60)
@@ -36,15 +35,15 @@ test "case 8: a swipe up from the strip only scrolls, and a tap or a drag along 
   expect year_shown(tab) == "2016" and page_top(tab) < was_at
   tab.finger_down(slider, middle, 15)
   tab.finger_up()
-  expect year_shown(tab) == year_at(tab, middle) and year_shown(tab) != "2016"
+  expect year_shown(tab) == "1968"
   tab.finger_down(slider, middle, 15)
-  for x in [middle + 60.0, middle + 3.0, middle - 80.0] {
-    tab.finger_move(slider, x, 15)
-    expect year_shown(tab) == year_at(tab, x)
+  for date in [1990, 1969, 1940] {
+    tab.finger_move(slider, spot_of(tab, date), 15)
+    expect year_shown(tab) == "{date}"
   }
 
   tab.finger_up()
-  expect year_shown(tab) == year_at(tab, middle - 80.0)
+  expect year_shown(tab) == "1940"
 }
 
 // Each is the points that a finger passes through, measured from where it came down. A thumb may
@@ -52,8 +51,8 @@ test "case 8: a swipe up from the strip only scrolls, and a tap or a drag along 
 const swipes: List<List<(F64, F64)>> = [
   [(0.0, -70.0)],
   [(0.0, 70.0)],
-  [(45.0, -70.0)],
-  [(-60.0, 70.0)],
+  [(-25.0, -70.0)],
+  [(60.0, 70.0)],
   [(12.0, 0.0), (12.0, -70.0)],
   [(-7.0, 2.0), (0.0, 70.0)],
   [(0.0, -40.0), (90.0, -45.0)],
@@ -73,7 +72,12 @@ test "no swipe that scrolls changes the chosen ring at any moment, wherever it s
   tab.click("Earlier ring")
   var scrolls = 0
   for swipe in swipes {
-    tab.hover(css(".caption"))
+    // The mouse waits in the margin, where no ring can scroll under it and be pointed at.
+    tab.point_at(
+      css(".reader"),
+      2,
+      tab.bounding_box(css(".caption")).y - tab.bounding_box(css(".reader")).y,
+    )
     box = tab.bounding_box(start)
     (x, y) = (box.width / 2.0, box.height - 20.0)
     tab.finger_down(start, x, y)
@@ -95,11 +99,11 @@ test "no swipe that scrolls changes the chosen ring at any moment, wherever it s
 test "a finger that slides a little and lifts chooses where it ends, and a mouse at once" {
   set_time_limit(120s)
   tab = on_a_phone(1947)
-  tab.finger_down(slider, 100, 15)
-  tab.finger_move(slider, 110, 15)
+  tab.finger_down(slider, spot_of(tab, 1935), 15)
+  tab.finger_move(slider, spot_of(tab, 1936), 15)
   tab.finger_up()
-  expect year_shown(tab) == year_at(tab, 110.0) and year_shown(tab) != year_at(tab, 100.0)
-  tab.point_at(slider, 60, 15)
+  expect year_shown(tab) == "1936" and spot_of(tab, 1936) - spot_of(tab, 1935) < 15.0
+  tab.point_at(slider, spot_of(tab, 1930), 15)
   tab.pointer_down()
-  expect year_shown(tab) == year_at(tab, 60.0)
+  expect year_shown(tab) == "1930"
 }
