@@ -22,8 +22,8 @@ been tried only in Chromium.
   wide and golden. Spring's food swells the front, summer's the flanks and autumn's the back, and
   uneven care raises peaks that show from the side. A click or a tap chooses the ring where it came
   down, even if it strays by 4 pixels. Dragging or pinching the shell leaves the chosen ring as it was,
-  and so does a swipe that scrolls the page. So on the strip, a finger chooses when it lifts, or once it
-  has gone 16 pixels along.
+  and so does a swipe that scrolls the page. On the strip, a finger chooses when it lifts, or once it
+  has gone 16 pixels along, and the mouse chooses at once.
   Lean years are dark, so their rings and seams are drawn in pale lines. Hairlines still need
   magnifying to be told apart, so every tenth ring's line is bolder.
 
@@ -49,6 +49,8 @@ the page offers her back by name and rings, on the cover or above whoever you ha
 
 - "Take her back" asks you to part with any present tortoise, and she returns with her rings, plan,
   list and switch. "Say goodbye to her" asks too, and ends the offer. Either question stops time.
+- If the browser is too full to save her, she also stays set aside until it has, so a reload offers
+  her again.
 - One is offered at a time: the latest that can be read. An earlier one waits until you've taken that
   one back or said goodbye to her. What can't be read isn't offered, and is left alone.
 - A copy of your present tortoise that has no ring but hers isn't offered. It's cleared once she's
@@ -226,10 +228,10 @@ wherever a rule below relies on them:
   or ring for 2001 takes more than 1 afternoon. The cover says so, and she's whole when you roll
   forward. If a new egg has been hatched meanwhile, she's offered back.
 - Proved: while a set-aside save that has been read has a ring that the present tortoise hasn't, someone
-  is offered. She returns just as she was set aside, and only where there's no tortoise. Nothing asks
-  to part with the present one or the offered one without your yes.
-- Only tested: finding and reading the set-aside saves, that the latest is the one offered, and that
-  one is cleared only by a goodbye or once she's saved.
+  is offered. She returns just as she was set aside, and only where there's no tortoise. A goodbye
+  to the present one or the offered one always follows a yes.
+- Only tested: finding and reading the set-aside saves, that the latest is the one offered, that the
+  question names the one who goes, and that a save is cleared only by a goodbye or once she's saved.
 - Reload any tab that's still open on either of those versions, since a save from it could drop
   the list, or the rings that it can't read. When that was tried by hand, the save was refused with a
   notice, but this is neither proved nor tested.
@@ -240,9 +242,9 @@ wherever a rule below relies on them:
   nothing has two lines, that a ring marks only its own chores as instructed, and that no band is
   wider or steeper than any care could make it. The cover then says that she can't be read, and
   hatching a new egg sets the old text aside under `tortoise.unread`, or `tortoise.unread.2` and so on.
-  A tab that's already open goes on with the tortoise that it has, says that she
-  isn't saved, and sets the text aside at its next change. An earlier version's save that can't be read is reported in
-  the same way, and is left where it is.
+  A tab that's already open goes on with the tortoise that it has, says that she isn't saved, and sets
+  the text aside at its next change. An earlier version's save that can't be read is reported in the
+  same way, and is left where it is.
 - Proved: every life that the page makes passes those checks. Its trip through JSON is only tested.
 - Not checked: that a saved band follows from its saved meals and weather. It's taken as written, so
   that a change to the rules can't rewrite it.

@@ -1,5 +1,5 @@
 import json
-import test_tabs { BrowserTab, open_tab }
+import test_tabs { BrowserTab, css, open_tab, wait }
 import ./rules/garden { Chore }
 import ./rules/life { Life }
 import ./rules/lines { Line }
@@ -15,6 +15,13 @@ pub fn open_with(life: Life) -> BrowserTab {
   tab.store(:unsent, "tortoise", save_of(life), is_heard: false)
   tab.reload()
   tab
+}
+
+// Lives whichever year the tab shows, without watching it.
+pub fn live_a_year(tab: BrowserTab) {
+  tab.click(css("footer .primary"))
+  tab.click("Skip ahead")
+  wait(1s)
 }
 
 // A life in which nobody has lifted a finger.

@@ -1,7 +1,7 @@
 import json { Json }
 import random
 import test_tabs { BrowserTab, css, open_tab, wait }
-import ../helpers { instructed, open_with, save_of, untended_until }
+import ../helpers { instructed, live_a_year, open_with, save_of, untended_until }
 import ../rules/life { Life }
 
 with test_tabs
@@ -199,12 +199,6 @@ data Kept is Json { life: Life }
 
 fn kept(tab: BrowserTab) -> Life {
   json.decode<Kept>(tab.stored(:unsent, "tortoise") else panic("she's saved")).life
-}
-
-fn live_a_year(tab: BrowserTab) {
-  tab.click(css("footer .primary"))
-  tab.click("Skip ahead")
-  wait(1s)
 }
 
 fn offer_of(life: Life) -> Text { "{life.name}, with {life.age().with_noun("ring", "rings")}," }

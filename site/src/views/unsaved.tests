@@ -1,7 +1,7 @@
 import json { Json }
 import random
 import test_tabs { BrowserTab, becomes_true, css, open_tab, wait }
-import ../helpers { fed_until, open_with, save_of, untended_until }
+import ../helpers { fed_until, live_a_year, open_with, save_of, untended_until }
 import ../rules/keepers { Keeper }
 import ../rules/life { Life }
 
@@ -14,18 +14,12 @@ fn signs(tab: BrowserTab) -> List<Text> { tab.texts(css(".left-page .unsaved")) 
 const sign =
   "Tansy isn't saved, so leaving would lose her latest years. " + "Storage may be full or blocked."
 
-fn live_at_once(tab: BrowserTab, date: Int) {
-  tab.click("Live {date}")
-  tab.click("Skip ahead")
-  wait(1s)
-}
-
 test "case 1: the sign stays through Arthur's years in a full browser, and goes once she's saved" {
   set_time_limit(120s)
   tab = open_with(untended_until(1950))
   tab.set_storage_full(true)
   expect signs(tab).is_empty()
-  live_at_once(tab, 1950)
+  live_a_year(tab)
   if tab.is_visible("Dismiss") { tab.click("Dismiss") }
   expect signs(tab) == [sign]
   tab.click("Leave it to Arthur till 1962")
@@ -37,7 +31,7 @@ test "case 1: the sign stays through Arthur's years in a full browser, and goes 
   wait(1s)
   expect signs(tab) == [sign]
   tab.set_storage_full(false)
-  live_at_once(tab, 1963)
+  live_a_year(tab)
   expect signs(tab).is_empty()
   tab.reload()
   expect tab.has_text(css(".caption"), "Tansy, with 37 rings") and signs(tab).is_empty()
@@ -67,7 +61,7 @@ test "at the ending, where there's nothing left to change, she's saved once ther
   set_time_limit(120s)
   tab = open_with(untended_until(2026))
   tab.set_storage_full(true)
-  live_at_once(tab, 2026)
+  live_a_year(tab)
   wait(1m)
   expect signs(tab) == [sign]
   tab.set_storage_full(false)
@@ -94,7 +88,7 @@ test "the sign covers no control, and is in view with the time buttons and at th
   tab.resize(width, height)
   tab.set_storage_full(true)
   for date in [2025, 2026] {
-    live_at_once(tab, date)
+    live_a_year(tab)
     box = tab.bounding_box(css(".unsaved"))
     expect box.y >= 0.0 and box.y + box.height <= F64(height)
     expect box.x >= 0.0 and box.x + box.width <= F64(width)
@@ -122,11 +116,7 @@ fn take_step(tab: BrowserTab, step: Step) {
   match step {
     :fill_the_browser => tab.set_storage_full(true)
     :make_room => tab.set_storage_full(false)
-    :live_a_year => {
-      tab.click(css("footer .primary"))
-      tab.click("Skip ahead")
-      wait(1s)
-    }
+    :live_a_year => live_a_year(tab)
     :flip_the_switch => tab.click(switch)
     :dismiss_notices => if tab.is_visible("Dismiss") { tab.click("Dismiss") }
     :let_time_pass => wait(1m)
