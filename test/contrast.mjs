@@ -31,16 +31,17 @@ const difference = (browser, ...selectors) => look(browser, (colorsIn, contrast,
   contrast(...selectors.map(it => colorsIn(document.querySelector(it).getBoundingClientRect())[0])), ...selectors)
 
 function inBothThemes(title, steps) {
-  for (const scheme of ["light", "dark"]) {
-    test(`${title}, in a ${scheme} theme`, { timeout: 180_000 }, () => withBrowser(async browser => {
-      await browser.openOldSave()
-      await browser.send("Emulation.setDeviceMetricsOverride", { width: 1280, height: 900, deviceScaleFactor: 2, mobile: false })
-      const media = { "forced-colors": "active", "prefers-color-scheme": scheme, "prefers-reduced-motion": "reduce" }
-      await browser.send("Emulation.setEmulatedMedia", { features: Object.entries(media).map(([name, value]) => ({ name, value })) })
-      for (const label of ["Cancel New ramp", "Doorstep bed", "Clover"]) await browser.click(label)
-      await steps(browser)
-    }))
-  }
+  const inTheme = scheme => withBrowser(async browser => {
+    await browser.openOldSave()
+    await browser.send("Emulation.setDeviceMetricsOverride", { width: 1280, height: 900, deviceScaleFactor: 2, mobile: false })
+    const media = { "forced-colors": "active", "prefers-color-scheme": scheme, "prefers-reduced-motion": "reduce" }
+    await browser.send("Emulation.setEmulatedMedia", { features: Object.entries(media).map(([name, value]) => ({ name, value })) })
+    for (const label of ["Cancel New ramp", "Doorstep bed", "Clover"]) await browser.click(label)
+    await steps(browser)
+  })
+
+  test(title, { concurrency: true, timeout: 240_000 }, both =>
+    Promise.all(["light", "dark"].map(scheme => both.test(`in a ${scheme} theme`, () => inTheme(scheme)))))
 }
 
 // The mouse then stays where it is, so the styles for hovering count too.
