@@ -251,6 +251,12 @@ wherever a rule below relies on them:
 
 It's also proved that every kind of winter has just one shelter in which she sleeps soundly.
 
+## Limits
+
+- A slow device may live a few more years after "Take over again".
+- A planned chore hides the news of what the winter took.
+- A tab that's still open on the version before the diary's afternoons can overfill 1968.
+
 ## The code
 
 | In site/src | |
