@@ -1,9 +1,8 @@
 #!/usr/bin/env node
 // Kills a real browser, and looks at what's left when it's opened again.
 import assert from "node:assert/strict"
-import { test } from "node:test"
 import { setTimeout as sleep } from "node:timers/promises"
-import { withBrowser } from "./support/browser.mjs"
+import { scenario } from "./support/browser.mjs"
 
 // The outline and color of each ring that she has grown, on one plate.
 const rings = browser => browser.run(`[...document.querySelectorAll(".plate:first-child .ring")]
@@ -17,8 +16,6 @@ async function crash(browser) {
   await browser.open()
   await sleep(3000) // What the crash took comes back a moment after the page opens.
 }
-
-const scenario = (title, steps) => test(title, { timeout: 120_000 }, () => withBrowser(steps))
 
 scenario("her newest rings outlast a killed browser", async browser => {
   await browser.open()

@@ -1,12 +1,9 @@
 #!/usr/bin/env node
 // A real browser that refuses to keep her.
 import assert from "node:assert/strict"
-import { test } from "node:test"
-import { withBrowser } from "./support/browser.mjs"
+import { scenario } from "./support/browser.mjs"
 
 const sign = `document.querySelector(".visit .unsaved")?.innerText.includes("Tansy isn't saved")`
-
-const scenario = (title, steps) => test(title, { timeout: 120_000 }, () => withBrowser(steps))
 
 scenario("case 2: with site data blocked, the sign is there in 1927 and in 1940", async browser => {
   browser.blockSiteData()

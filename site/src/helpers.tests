@@ -1,4 +1,4 @@
-import json
+import json { Json }
 import test_tabs { BrowserTab, css, open_tab, wait }
 import ./rules/garden { Chore }
 import ./rules/life { Life }
@@ -17,9 +17,33 @@ pub fn open_with(life: Life) -> BrowserTab {
   tab
 }
 
-// Lives whichever year the tab shows, without watching it.
-pub fn live_a_year(tab: BrowserTab) {
-  tab.click(css("footer .primary"))
+pub fn saved_text(tab: BrowserTab) -> Text {
+  tab.stored(:unsent, "tortoise") else panic("she's saved")
+}
+
+data Kept is Json { life: Life }
+
+// The tortoise that storage holds, whatever the tab shows.
+pub fn try_kept(tab: BrowserTab) -> Life? {
+  json.try_decode<Kept>(try tab.stored(:unsent, "tortoise"))?.life
+}
+
+pub fn kept(tab: BrowserTab) -> Life { try_kept(tab) else panic("she's saved, and can be read") }
+
+pub const fetch_switch = "Fetch me if she'd go hungry"
+
+pub fn date_shown(tab: BrowserTab) -> Int {
+  tab.texts(css("hgroup h2"))[0].to_int() else panic("the heading is a date")
+}
+
+pub fn plan(tab: BrowserTab) -> List<Text> { tab.texts(css(".plan button")) }
+
+// What the ring that's shown says that its keeper did.
+pub fn deeds(tab: BrowserTab) -> Text { tab.texts(css(".deeds"))[0].cut('.').0 }
+
+// Lives the year without watching it, and waits for the time buttons to be ready again.
+pub fn live_a_year(tab: BrowserTab, date: Int) {
+  tab.click("Live {date}")
   tab.click("Skip ahead")
   wait(1s)
 }
@@ -49,7 +73,7 @@ pub fn with_old_plan(life: Life, plan: List<Chore>) -> Life {
   json.decode<Life>(json.encode(life).replace(`"plan":` + was, `"plan":` + now))
 }
 
-// The ticket's first three lines.
+// In 1927, Edith has the afternoons for the first two of these.
 pub const ramp_violets_mallow: List<Line> = [
   :keep_standing(:ramp),
   :keep_planted(:rockery, :violets),

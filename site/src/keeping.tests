@@ -1,9 +1,9 @@
 import test_tabs { BrowserTab, becomes_true, css, open_blank_tab, open_tab, wait }
-import ./helpers { open_with, save_of, untended_until }
+import ./helpers {
+  fetch_switch, kept, live_a_year, open_with, plan, save_of, saved_text, untended_until,
+}
 
 with test_tabs
-
-fn saved_text(tab: BrowserTab) -> Text { tab.stored(:unsent, "tortoise") else panic("she's saved") }
 
 test "a save that no keeper could have made is reported, and set aside when a new egg hatches" {
   (sound, forged) = each(
@@ -21,15 +21,11 @@ test "a save that no keeper could have made is reported, and set aside when a ne
   expect tab.stored(:unsent, "tortoise.unread") == text
 }
 
-fn saved_life(tab: BrowserTab) -> Life {
-  json.decode<Saved>(saved_text(tab)).life else panic("she has hatched")
-}
-
 test "a tab that has missed her hatching doesn't hatch another over her" {
   tab = open_tab("/")
   tab.store(:unsent, "tortoise", save_of(untended_until(1930)), is_heard: false)
   tab.click("Hatch the egg")
-  expect saved_life(tab) == untended_until(1930) and tab.is_visible("Live 1930")
+  expect kept(tab) == untended_until(1930) and tab.is_visible("Live 1930")
 }
 
 test "a tab that has missed some years neither loses them nor adds one" {
@@ -37,7 +33,7 @@ test "a tab that has missed some years neither loses them nor adds one" {
   tab.store(:unsent, "tortoise", save_of(untended_until(1931)), is_heard: false)
   tab.click(each("Live 1928", "Build a ramp"))
   wait(10s)
-  expect saved_life(tab).years == untended_until(1931).years and tab.is_visible("Live 1931")
+  expect kept(tab).years == untended_until(1931).years and tab.is_visible("Live 1931")
 }
 
 test "two tabs that both leave her to a keeper live just the years that one would" {
@@ -48,7 +44,7 @@ test "two tabs that both leave her to a keeper live just the years that one woul
   wait(10s)
   for _ in 1935..=1939 { live_by_habit(edit alone) }
 
-  expect saved_life(first) == alone
+  expect kept(first) == alone
 }
 
 test "a full browser keeps the years that it has, and a keeper still stops" {
@@ -56,7 +52,7 @@ test "a full browser keeps the years that it has, and a keeper still stops" {
   tab.set_storage_full(true)
   tab.click("Leave it to Edith till 1939")
   wait(10s)
-  expect saved_life(tab) == untended_until(1937)
+  expect kept(tab) == untended_until(1937)
   tab.click("Go into the garden")
   expect tab.is_visible("Leave it to Wilf till 1945")
 }
@@ -69,7 +65,7 @@ test "a goodbye to one tortoise doesn't erase another that has hatched since" {
   tab.store(:unsent, "tortoise", save_of(pebble), is_heard: each(true, false))
   expect tab.is_visible("Part with Tansy?")
   tab.click("Say goodbye")
-  expect saved_life(tab) == pebble
+  expect kept(tab) == pebble
 }
 
 test "a keeper who was left with one tortoise doesn't go on with another that has hatched since" {
@@ -79,7 +75,7 @@ test "a keeper who was left with one tortoise doesn't go on with another that ha
   pebble = Life("Pebble", 2)
   tab.store(:unsent, "tortoise", save_of(pebble), is_heard: each(true, false))
   wait(10s)
-  expect saved_life(tab) == pebble and tab.is_visible("Leave it to Edith till 1939")
+  expect kept(tab) == pebble and tab.is_visible("Leave it to Edith till 1939")
 }
 
 test "a tab that still shows the last tortoise doesn't live or plan the new one's year" {
@@ -88,7 +84,7 @@ test "a tab that still shows the last tortoise doesn't live or plan the new one'
   tab.store(:unsent, "tortoise", save_of(pebble), is_heard: false)
   tab.click(each("Live 1927", "Build a ramp"))
   wait(10s)
-  expect saved_life(tab) == pebble and tab.has_text(css(".caption"), "Pebble")
+  expect kept(tab) == pebble and tab.has_text(css(".caption"), "Pebble")
 }
 
 test "a crop that's chosen for a year that has gone doesn't replace this year's" {
@@ -98,14 +94,14 @@ test "a crop that's chosen for a year that has gone doesn't replace this year's"
   tab.store(:unsent, "tortoise", save_of(later), is_heard: false)
   tab.click("Sundial bed")
   tab.click("Mallow")
-  expect saved_life(tab) == later and tab.texts(css(".plan button")) == ["Sedum by the sundial"]
+  expect kept(tab) == later and plan(tab) == ["Sedum by the sundial"]
 }
 
 // Between them, these make every kind of change to a tortoise of 1939 who has a ramp planned.
 const ways_to_change_her: List<List<Text>> = [
   ["Sundial bed", "Mallow"],
   ["Cancel New ramp"],
-  ["Fetch me if she'd go hungry"],
+  [fetch_switch],
   ["Instructions", "Write it down"],
   ["Live 1939", "Skip ahead"],
   ["Leave it to Edith till 1939"],
@@ -155,12 +151,6 @@ fn shows_tansy(tab: BrowserTab, date: Int, rings: Int) -> Bool {
     and tab.has_text(css(".caption"), "Tansy, with {rings} rings")
 }
 
-fn live_at_once(tab: BrowserTab, date: Int) {
-  tab.click("Live {date}")
-  tab.click("Skip ahead")
-  wait(1s)
-}
-
 fn say_goodbye(tab: BrowserTab) {
   tab.click("Start over")
   tab.click("Say goodbye")
@@ -169,13 +159,13 @@ fn say_goodbye(tab: BrowserTab) {
 test "a tortoise from an old save opens whole, lives on, and stays gone after a goodbye" {
   tab = open_with_old(old_text)
   expect shows_tansy(tab, 1950, 23) and tab.count(css("dialog")) == 0
-  expect tab.texts(css(".plan button")) == ["New ramp"]
-  live_at_once(tab, 1950)
+  expect plan(tab) == ["New ramp"]
+  live_a_year(tab, 1950)
   tab.reload()
   expect shows_tansy(tab, 1951, 24) and tab.count(css("dialog")) == 0
   var tansy = json.decode<Saved>(old_text).life else panic("she had hatched")
   tansy.live_year()
-  expect saved_life(tab) == tansy
+  expect kept(tab) == tansy
   say_goodbye(tab)
   tab.reload()
   expect tab.is_visible("Hatch the egg")
@@ -190,8 +180,8 @@ test "case 8: a tortoise from before there were instructions has none, and openi
     is_heard: false,
   )
   tab.reload()
-  expect shows_tansy(tab, 1950, 23) and tab.texts(css(".plan button")) == ["New ramp"]
-  expect not tab.is_checked("Fetch me if she'd go hungry")
+  expect shows_tansy(tab, 1950, 23) and plan(tab) == ["New ramp"]
+  expect not tab.is_checked(fetch_switch)
   tab.click("Leave it to Arthur till 1962")
   expect becomes_true(10s, () => tab.texts(css("hgroup h2")) == ["1952"])
   tab.click("Instructions")
@@ -207,7 +197,7 @@ test "case 8: a tortoise from before there were instructions has none, and openi
 
 test "an old save that's written again neither takes back a year nor undoes a goodbye" {
   tab = open_with_old(old_text)
-  live_at_once(tab, 1950)
+  live_a_year(tab, 1950)
   tab.store(:local, "tortoise", each(old_text, "broken", save_of(untended_until(1960))))
   tab.reload()
   expect shows_tansy(tab, 1951, 24)
@@ -240,10 +230,10 @@ test "an old save doesn't stand in for a newer one that can't be read" {
 test "a full browser opens an old save and keeps it, and she moves once there's room" {
   tab = open_with_old(old_text, is_full: true)
   expect shows_tansy(tab, 1950, 23)
-  live_at_once(tab, 1950)
+  live_a_year(tab, 1950)
   expect shows_tansy(tab, 1951, 24) and tab.stored(:local, "tortoise") == old_text
   tab.set_storage_full(false)
-  live_at_once(tab, 1951)
+  live_a_year(tab, 1951)
   tab.reload()
   expect shows_tansy(tab, 1952, 25)
 }
@@ -252,7 +242,7 @@ test "a tab that has missed some years of an old save doesn't lose them in movin
   tab = open_with_old(save_of(untended_until(1928)))
   tab.store(:local, "tortoise", save_of(untended_until(1931)), is_heard: false)
   tab.click("Build a ramp")
-  expect saved_life(tab) == untended_until(1931) and tab.is_visible("Live 1931")
+  expect kept(tab) == untended_until(1931) and tab.is_visible("Live 1931")
 }
 
 test "a tab that still shows an old save doesn't put it over what another tab has done since" {
@@ -271,25 +261,23 @@ test "two tabs that open one old save and both leave her to a keeper agree on ev
   wait(10s)
   for _ in 1935..=1939 { live_by_habit(edit alone) }
 
-  expect saved_life(first) == alone
-    and shows_tansy(first, 1940, 13)
-    and shows_tansy(second, 1940, 13)
+  expect kept(first) == alone and shows_tansy(first, 1940, 13) and shows_tansy(second, 1940, 13)
 }
 
 test "years that are lived in a tab of the earlier version count, even after she has moved" {
   tab = open_with_old(save_of(untended_until(1928)))
-  live_at_once(tab, 1928)
+  live_a_year(tab, 1928)
   tab.store(:local, "tortoise", save_of(untended_until(1931)))
   tab.reload()
   expect shows_tansy(tab, 1931, 4)
-  live_at_once(tab, 1931)
-  expect saved_life(tab) == untended_until(1932)
+  live_a_year(tab, 1931)
+  expect kept(tab) == untended_until(1932)
 }
 
 test "but not if they'd rewrite a ring that she has grown since" {
   tab = open_with_old(save_of(untended_until(1928)))
   tab.click("Build a ramp")
-  live_at_once(tab, 1928)
+  live_a_year(tab, 1928)
   tab.store(:local, "tortoise", save_of(untended_until(1931)))
   tab.reload()
   expect shows_tansy(tab, 1929, 2) and tab.has_text(css(".deeds"), "ramp")
@@ -301,14 +289,14 @@ test "years from that version's tab don't cost her the list or the switch, which
   tab = open_with(tansy)
   tab.store(:local, "tortoise", save_of(untended_until(1931)))
   tab.reload()
-  expect shows_tansy(tab, 1931, 4) and tab.texts(css(".plan button")) == ["New ramp instructed"]
-  live_at_once(tab, 1931)
-  expect saved_life(tab).lines == tansy.lines and saved_life(tab).wants_fetching
+  expect shows_tansy(tab, 1931, 4) and plan(tab) == ["New ramp instructed"]
+  live_a_year(tab, 1931)
+  expect kept(tab).lines == tansy.lines and kept(tab).wants_fetching
 }
 
 test "a goodbye clears her old save, and nobody else's" {
   tab = open_with_old(old_text)
-  if each(false, true) { live_at_once(tab, 1950) }
+  if each(false, true) { live_a_year(tab, 1950) }
   say_goodbye(tab)
   expect tab.stored(:local, "tortoise") == json.encode(Saved {})
   tab.click("Hatch the egg")
@@ -324,7 +312,7 @@ test "Edith plants the clover that was planned, and then her own violets" {
   tab.click("Clover")
   tab.click("Leave it to Edith till 1939")
   wait(500ms)
-  expect saved_life(tab).years[0].chores == [:plant(:sundial, :clover), :plant(:doorstep, :violets)]
+  expect kept(tab).years[0].chores == [:plant(:sundial, :clover), :plant(:doorstep, :violets)]
   expect tab.has_text(
     css(".deeds"),
     "Edith planted clover by the sundial and planted violets by the doorstep.",

@@ -1,5 +1,5 @@
 import test_tabs { BrowserTab, becomes_true, css, open_tab, wait }
-import ./helpers { open_with, save_of, untended_until }
+import ./helpers { open_with, plan, save_of, untended_until }
 
 with test_tabs
 
@@ -42,7 +42,7 @@ test "a reload in the middle of a year keeps the plan, and adds no band" {
   wait(2s)
   tab.reload()
   wait(10s)
-  expect tab.is_visible("Live 1927") and tab.texts(css(".plan button")) == ["New ramp"]
+  expect tab.is_visible("Live 1927") and plan(tab) == ["New ramp"]
 }
 
 test "two tabs that live the same year add one band between them" {
@@ -149,7 +149,7 @@ test "opening Help calls off a year that's playing out, and keeps its plan" {
   wait(10s)
   tab.click("Close")
   expect tab.texts(css("hgroup h2")) == ["1930"] and ring_count(tab) == 3
-  expect tab.texts(css(".plan button")) == ["New ramp"]
+  expect plan(tab) == ["New ramp"]
 }
 
 // The moments run from her first step to just before her first year would have been saved.
@@ -172,7 +172,7 @@ test "whatever opens over the garden, and whenever, no year is lived under it or
   expect tab.count(css("dialog")) == 1
   tab.press("escape")
   wait(10s)
-  expect ring_count(tab) == 11 and tab.texts(css(".plan button")) == ["New ramp"]
+  expect ring_count(tab) == 11 and plan(tab) == ["New ramp"]
   expect tab.is_visible("Live 1938") and tab.is_visible("Leave it to Edith till 1939")
 }
 

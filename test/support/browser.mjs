@@ -6,6 +6,7 @@ import { mkdirSync, mkdtempSync, readFileSync, rmSync, writeFileSync } from "nod
 import { createServer } from "node:http"
 import { tmpdir } from "node:os"
 import { extname, join } from "node:path"
+import { test } from "node:test"
 import { setTimeout as sleep } from "node:timers/promises"
 
 const oldSave = readFileSync(new URL("old_save.json", import.meta.url), "utf8")
@@ -33,6 +34,9 @@ export async function withBrowser(steps) {
     rmSync(profile, { recursive: true, maxRetries: 5 })
   }
 }
+
+// A test that has such a browser to itself.
+export const scenario = (title, steps) => test(title, { timeout: 120_000 }, () => withBrowser(steps))
 
 class Browser {
   #process

@@ -1,6 +1,8 @@
 // The years that follow the diary, on the page. rules/keepers.tests has them in any life's weather.
 import test_tabs { BrowserTab, css, wait }
-import ../helpers { instructed, open_with, untended_until, with_old_plan, write }
+import ../helpers {
+  deeds, instructed, live_a_year, open_with, plan, untended_until, with_old_plan, write,
+}
 
 with test_tabs
 
@@ -13,16 +15,6 @@ fn dots(tab: BrowserTab) -> Int { tab.count(css(".afternoons span")) }
 // The spare afternoons, and whatever is said beside them.
 fn spare(tab: BrowserTab) -> List<Text> { tab.texts(css(".afternoons, .upheaval")) }
 
-fn plan(tab: BrowserTab) -> List<Text> { tab.texts(css(".plan button")) }
-
-fn deeds(tab: BrowserTab) -> Text { tab.texts(css(".deeds"))[0].cut('.').0 }
-
-fn live(tab: BrowserTab, date: Int) {
-  tab.click("Live {date}")
-  tab.click("Skip ahead")
-  wait(1s)
-}
-
 test "case 1: Dolly has one afternoon on tour, and two again the next year" {
   tab = open_with(untended_until(1968))
   expect dots(tab) == 1 and spare(tab) == ["1 afternoon to spare", on_tour]
@@ -32,7 +24,7 @@ test "case 1: Dolly has one afternoon on tour, and two again the next year" {
   expect tab.is_disabled("The potting shed") and tab.is_disabled("The apple cellar")
   tab.click("Leave it")
   expect tab.count(css(".spent")) == 1 and spare(tab) == ["0 afternoons to spare", on_tour]
-  live(tab, 1968)
+  live_a_year(tab, 1968)
   expect dots(tab) == 2 and spare(tab) == ["2 afternoons to spare"]
 }
 
@@ -53,9 +45,9 @@ test "case 3: the list says what there's no time for, and those lines wait their
     == ["No time for it this year", "Planned for this year", "No time for it this year"]
   tab.click("Close")
   expect plan(tab) == ["Clover by the doorstep instructed"]
-  for date in 1968..=1969 { live(tab, date) }
+  for date in 1968..=1969 { live_a_year(tab, date) }
   expect deeds(tab) == "Dolly built a ramp up the terrace wall (as instructed)"
-  live(tab, 1970)
+  live_a_year(tab, 1970)
   expect deeds(tab) == "Dolly planted mallow by the sundial (as instructed)"
 }
 
@@ -64,10 +56,10 @@ test "case 4: Gareth's three afternoons are spent, and outlast a reload" {
     :keep_standing(:footbridge), :keep_planted(:pondside, :sedum),
   ]))
   expect plan(tab).is_empty() and spare(tab) == ["1 afternoon to spare"]
-  live(tab, 2000)
+  live_a_year(tab, 2000)
   expect dots(tab) == 3 and spare(tab) == ["0 afternoons to spare", redundant]
   expect plan(tab) == ["New footbridge instructed", "Sedum by the pond instructed"]
-  live(tab, 2001)
+  live_a_year(tab, 2001)
   tab.reload()
   expect deeds(tab)
     == "Gareth built a footbridge over the stream (as instructed) and planted sedum by the pond (as instructed)"
@@ -103,7 +95,7 @@ test "a plan that was saved with Dolly's usual afternoons opens whole, and is li
   expect dots(tab) == 1 and tab.count(css(".spent")) == 1
   tab.click("Build a plank")
   expect tab.is_visible("A plank takes 2 afternoons, and Dolly has 0 to spare.")
-  live(tab, 1968)
+  live_a_year(tab, 1968)
   tab.reload()
   expect deeds(tab) == "Dolly built a ramp up the terrace wall"
 }
@@ -128,7 +120,7 @@ test "on a phone, the sentence is in view under the afternoons, and moves nothin
     tops.push(garden_top(tab))
   }
 
-  live(tab, date)
+  live_a_year(tab, date)
   expect not tab.is_visible(sentence)
   for i, width in [320, 390] {
     tab.resize(width, 640)

@@ -1,9 +1,8 @@
 import test_tabs { BrowserTab, css, open_tab, wait }
-import ../helpers { open_with, save_of, untended_until }
+import ../helpers { fetch_switch, open_with, save_of, untended_until }
 
 with test_tabs
 
-const switch = "Fetch me if she'd go hungry"
 const dolly = "Leave it to Dolly till 1974"
 
 fn notice(tab: BrowserTab) -> List<Text> { tab.texts(css(".fetched")) }
@@ -14,7 +13,7 @@ fn lawn_in(seasons: Str) -> List<Text> {
 
 fn fetched_in_1964() -> BrowserTab {
   tab = open_with(untended_until(1963))
-  tab.click(switch)
+  tab.click(fetch_switch)
   expect notice(tab).is_empty()
   tab.click(dolly)
   wait(10s)
@@ -51,29 +50,29 @@ test "living a hungry year by hand isn't stopped, and ends the notice" {
 
 test "the switch is off at first, is saved with her, and is off again for a new egg" {
   tab = open_with(untended_until(1963))
-  expect not tab.is_checked(switch)
-  tab.click(switch)
+  expect not tab.is_checked(fetch_switch)
+  tab.click(fetch_switch)
   tab.reload()
-  expect tab.is_checked(switch)
+  expect tab.is_checked(fetch_switch)
   for label in ["Start over", "Say goodbye", "Hatch the egg", "Go into the garden"] {
     tab.click(label)
   }
 
-  expect not tab.is_checked(switch)
+  expect not tab.is_checked(fetch_switch)
 }
 
 test "turning the switch on while a keeper has her stops the very next hungry year" {
   tab = open_with(untended_until(1963))
   tab.click(dolly)
   wait(1s)
-  tab.click(switch)
+  tab.click(fetch_switch)
   wait(10s)
   expect tab.is_visible("Live 1965") and notice(tab) == lawn_in("spring and autumn")
 }
 
 test "two tabs that leave her in one year insist on that year alone" {
   first = open_with(untended_until(1963))
-  first.click(switch)
+  first.click(fetch_switch)
   second = open_tab("/")
   for tab in [first, second] { tab.click(dolly) }
   wait(10s)
@@ -94,7 +93,7 @@ test "a press in a tab that has missed some years doesn't insist on a year that 
 
 test "a keeper who has forgotten the garden names all three seasons" {
   tab = open_with(untended_until(1994))
-  for label in [switch, "Leave it to Gareth till 2002"] { tab.click(label) }
+  for label in [fetch_switch, "Leave it to Gareth till 2002"] { tab.click(label) }
   wait(10s)
   expect notice(tab) == [
     "Gareth has fetched you, because Tansy would have only lawn grass in spring, summer and autumn.",
@@ -103,7 +102,7 @@ test "a keeper who has forgotten the garden names all three seasons" {
 
 test "Edith doesn't fetch you about the autumn meal that 1928's card shows, or dig it up" {
   tab = open_with(untended_until(1927))
-  if each(true, false) { tab.click(switch) }
+  if each(true, false) { tab.click(fetch_switch) }
   tab.click("Leave it to Edith till 1939")
   wait(1s)
   expect notice(tab).is_empty()

@@ -1,6 +1,7 @@
 import test_tabs { BrowserTab, css, open_tab, wait }
 import ../helpers {
-  instructed, open_with, ramp_violets_mallow, save_of, untended_until, wilfs_lines, write,
+  deeds, instructed, live_a_year, open_with, plan, ramp_violets_mallow, save_of, untended_until,
+  wilfs_lines, write,
 }
 
 with test_tabs
@@ -75,8 +76,6 @@ const no_time = "No time for it this year"
 const cut_off = "The bed is cut off"
 const yours = "You have a chore of your own for this"
 
-fn plan(tab: BrowserTab) -> List<Text> { tab.texts(css(".plan button")) }
-
 fn verdicts(tab: BrowserTab) -> List<Text> {
   tab.click("Instructions")
   said = tab.texts(css(".verdict"))
@@ -89,14 +88,6 @@ fn plant(tab: BrowserTab, bed: Str, crop: Str) {
   tab.click(crop)
 }
 
-fn live(tab: BrowserTab, date: Int) {
-  tab.click("Live {date}")
-  tab.click("Skip ahead")
-  wait(1s)
-}
-
-fn deeds(tab: BrowserTab) -> Text { tab.texts(css(".deeds"))[0].cut('.').0 }
-
 test "case 1: the plan, the garden, the cards and the afternoons count the instructed chores" {
   tab = open_list(untended_until(1927))
   for line in ramp_violets_mallow { write(tab, line) }
@@ -106,7 +97,7 @@ test "case 1: the plan, the garden, the cards and the afternoons count the instr
   expect tab.is_visible("0 afternoons to spare") and tab.count(css(".spent")) == 3
   expect tab.texts(css(".spring .outcome, .spring .gauge")) == ["Violets in the rockery", "8/10"]
   expect tab.count(css(".crossing.ramp")) == 1 and tab.texts(css(".bed.rockery b")) == ["8"]
-  live(tab, 1927)
+  live_a_year(tab, 1927)
   expect deeds(tab)
     == "Edith built a ramp up the terrace wall (as instructed) and planted violets in the rockery (as instructed)"
   expect verdicts(tab) == ["Not due: it's still standing", "Not due: the bed isn't bare", planned]
@@ -131,7 +122,7 @@ test "case 3: cancelling an instructed chore, in the plan or in the garden, skip
   tab.reload()
   expect plan(tab) == ["Mallow by the sundial instructed"]
   expect verdicts(tab) == ["Skipped for this year", cut_off, planned]
-  live(tab, 1927)
+  live_a_year(tab, 1927)
   expect plan(tab) == ["New ramp instructed", "Violets in the rockery instructed"]
 }
 
@@ -141,7 +132,7 @@ test "case 3: a bed that comes before its crossing waits a year" {
   expect tab.texts(css(".verdict")) == [cut_off, planned, planned]
   tab.click("Close")
   expect plan(tab) == ["New ramp instructed", "Mallow by the sundial instructed"]
-  live(tab, 1927)
+  live_a_year(tab, 1927)
   expect plan(tab) == ["Violets in the rockery instructed"]
 }
 
@@ -155,7 +146,7 @@ test "case 4: a line that doesn't fit is passed over, and a later one may still 
 test "case 5: a ring tells what was instructed, even once the line is struck out" {
   tab = open_with(instructed(untended_until(1960), [:keep_standing(:footbridge)]))
   expect tab.is_visible("1 afternoon to spare")
-  live(tab, 1960)
+  live_a_year(tab, 1960)
   expect plan(tab) == ["New footbridge instructed"]
   for label in ["Instructions", "Strike out: Keep the footbridge standing", "Close"] {
     tab.click(label)

@@ -1,7 +1,8 @@
-import json { Json }
 import random
 import test_tabs { BrowserTab, css, open_tab, wait }
-import ../helpers { instructed, live_a_year, open_with, save_of, untended_until }
+import ../helpers {
+  date_shown, fetch_switch, instructed, kept, live_a_year, open_with, plan, save_of, untended_until,
+}
 import ../rules/life { Life }
 
 with test_tabs
@@ -55,8 +56,8 @@ test "case 3: she's offered back, and returns whole once you've agreed to part w
   for label in ["Take her back", "Say goodbye"] { tab.click(label) }
   for _ in 0..2 {
     expect tab.is_visible("Live 2010") and keeps(tab, "Tansy, with 83 rings")
-    expect tab.texts(css(".plan button")) == ["Clover by the doorstep instructed"]
-    expect tab.is_checked("Fetch me if she'd go hungry") and offers(tab).is_empty()
+    expect plan(tab) == ["Clover by the doorstep instructed"]
+    expect tab.is_checked(fetch_switch) and offers(tab).is_empty()
     tab.reload()
   }
 }
@@ -112,7 +113,7 @@ test "taken back in a full browser, she stays set aside until she's saved or par
   tab = moss_over_young_tansy()
   tab.set_storage_full(true)
   for label in ["Take her back", "Say goodbye"] { tab.click(label) }
-  live_a_year(tab)
+  live_a_year(tab, 1930)
   expect keeps(tab, "Tansy, with 4 rings") and offers(tab).is_empty()
   expect tab.has_text(css(".unsaved"), "Tansy isn't saved")
   tab.set_storage_full(false)
@@ -148,7 +149,7 @@ test "two tabs that both take her back lose no year that she has lived since" {
   (first, second) = (moss_over_young_tansy(), open_tab("/"))
   for tab in [first, second] { tab.click("Take her back") }
   first.click("Say goodbye")
-  live_a_year(first)
+  live_a_year(first, 1930)
   second.click("Say goodbye")
   expect offers(second).is_empty()
   expect keeps(second, "Tansy, with 4 rings") and kept(first) == untended_until(1931)
@@ -158,7 +159,7 @@ test "she's offered in place of her own younger self, and of a namesake" {
   set_time_limit(120s)
   tab = open_with(each(untended_until(1928), untended_until(1935, seed: 2)))
   tab.store(:unsent, "tortoise.unread", save_of(young_tansy()))
-  live_a_year(tab)
+  live_a_year(tab, date_shown(tab))
   expect offers(tab) == ["Tansy, with 3 rings,"]
   for label in ["Take her back", "Say goodbye"] { tab.click(label) }
   expect kept(tab) == young_tansy() and offers(tab).is_empty()
@@ -195,12 +196,6 @@ test "the offer fits a phone with the widest name, and leaves the time buttons o
   expect not tab.overflows_horizontally(css("html, dialog"))
 }
 
-data Kept is Json { life: Life }
-
-fn kept(tab: BrowserTab) -> Life {
-  json.decode<Kept>(tab.stored(:unsent, "tortoise") else panic("she's saved")).life
-}
-
 fn offer_of(life: Life) -> Text { "{life.name}, with {life.age().with_noun("ring", "rings")}," }
 
 type Step =
@@ -223,7 +218,7 @@ test "through any run of rollbacks, every tortoise can be had back whole until y
     answer = if says_yes { "Say goodbye" } else { "Keep her" }
     match Step.all[rng.below(Step.all.size)] {
       :live_a_year => {
-        live_a_year(tab)
+        live_a_year(tab, date_shown(tab))
         if edit expected is some(life) { life.live_year() }
       }
       :roll_back => {

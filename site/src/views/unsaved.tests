@@ -1,13 +1,11 @@
-import json { Json }
 import random
 import test_tabs { BrowserTab, becomes_true, css, open_tab, wait }
-import ../helpers { fed_until, live_a_year, open_with, save_of, untended_until }
+import ../helpers {
+  date_shown, fed_until, fetch_switch, live_a_year, open_with, save_of, try_kept, untended_until,
+}
 import ../rules/keepers { Keeper }
-import ../rules/life { Life }
 
 with test_tabs
-
-const switch = "Fetch me if she'd go hungry"
 
 fn signs(tab: BrowserTab) -> List<Text> { tab.texts(css(".left-page .unsaved")) }
 
@@ -19,7 +17,7 @@ test "case 1: the sign stays through Arthur's years in a full browser, and goes 
   tab = open_with(untended_until(1950))
   tab.set_storage_full(true)
   expect signs(tab).is_empty()
-  live_a_year(tab)
+  live_a_year(tab, 1950)
   if tab.is_visible("Dismiss") { tab.click("Dismiss") }
   expect signs(tab) == [sign]
   tab.click("Leave it to Arthur till 1962")
@@ -31,7 +29,7 @@ test "case 1: the sign stays through Arthur's years in a full browser, and goes 
   wait(1s)
   expect signs(tab) == [sign]
   tab.set_storage_full(false)
-  live_a_year(tab)
+  live_a_year(tab, 1963)
   expect signs(tab).is_empty()
   tab.reload()
   expect tab.has_text(css(".caption"), "Tansy, with 37 rings") and signs(tab).is_empty()
@@ -61,7 +59,7 @@ test "at the ending, where there's nothing left to change, she's saved once ther
   set_time_limit(120s)
   tab = open_with(untended_until(2026))
   tab.set_storage_full(true)
-  live_a_year(tab)
+  live_a_year(tab, 2026)
   wait(1m)
   expect signs(tab) == [sign]
   tab.set_storage_full(false)
@@ -88,7 +86,7 @@ test "the sign covers no control, and is in view with the time buttons and at th
   tab.resize(width, height)
   tab.set_storage_full(true)
   for date in [2025, 2026] {
-    live_a_year(tab)
+    live_a_year(tab, date)
     box = tab.bounding_box(css(".unsaved"))
     expect box.y >= 0.0 and box.y + box.height <= F64(height)
     expect box.x >= 0.0 and box.x + box.width <= F64(width)
@@ -116,8 +114,8 @@ fn take_step(tab: BrowserTab, step: Step) {
   match step {
     :fill_the_browser => tab.set_storage_full(true)
     :make_room => tab.set_storage_full(false)
-    :live_a_year => live_a_year(tab)
-    :flip_the_switch => tab.click(switch)
+    :live_a_year => live_a_year(tab, date_shown(tab))
+    :flip_the_switch => tab.click(fetch_switch)
     :dismiss_notices => if tab.is_visible("Dismiss") { tab.click("Dismiss") }
     :let_time_pass => wait(1m)
     :save_in_another_tab => tab.store(:unsent, "tortoise", save_of(fed_until(1928, :clover)))
@@ -134,14 +132,11 @@ fn take_step(tab: BrowserTab, step: Step) {
 
 // Whether storage holds her as the tab shows her. Only the other tab ever plants anything.
 fn is_kept(tab: BrowserTab) -> Bool {
-  text = tab.stored(:unsent, "tortoise") else return false
-  kept = json.try_decode<Kept>(text)?.life else return false
+  kept = try_kept(tab) else return false
   tab.texts(css("hgroup h2")) == ["{kept.date()}"]
-    and tab.is_checked(switch) == kept.wants_fetching
+    and tab.is_checked(fetch_switch) == kept.wants_fetching
     and tab.has_text(css(".doorstep"), "Clover") == kept.years.any(it => not it.chores.is_empty())
 }
-
-data Kept is Json { life: Life }
 
 test "whatever befalls the storage, the sign shows just when she isn't kept as she's shown" {
   set_time_limit(180s)

@@ -1,5 +1,5 @@
 import test_tabs { css }
-import ../helpers { open_with, untended_until }
+import ../helpers { open_with, plan, untended_until }
 
 with test_tabs
 
@@ -42,7 +42,7 @@ test "a keeper who's out of afternoons is told so, and can still change their mi
     tab.click(plant)
   }
 
-  expect tab.texts(css(".plan button")) == ["New ramp", "Clover in the rockery"]
+  expect plan(tab) == ["New ramp", "Clover in the rockery"]
   tab.click("Sundial bed")
   expect tab.is_disabled("Sedum") and tab.is_visible("Edith has no afternoons left this year.")
   tab.click("Leave it")
