@@ -8,8 +8,8 @@ import { tmpdir } from "node:os"
 import { extname, join } from "node:path"
 import { test } from "node:test"
 import { setTimeout as sleep } from "node:timers/promises"
+import { oldSave } from "./saves.mjs"
 
-const oldSave = readFileSync(new URL("old_save.json", import.meta.url), "utf8")
 const types = { ".html": "text/html", ".js": "text/javascript", ".css": "text/css", ".svg": "image/svg+xml" }
 
 // Gives `steps` a browser that has never seen the site, and clears up after it.
@@ -108,18 +108,18 @@ class Browser {
     await this.until(`(it => (it?.click(), !!it))(${button})`)
   }
 
-  // Tansy in 1950, as an earlier version of the page saved her, long enough ago to be on disk.
-  async openOldSave() {
+  // Opens a save that an earlier version of the page left, long enough ago to be on disk.
+  async openOldSave(save = oldSave) {
     await this.open("/rain.svg")
-    await this.run(`localStorage.setItem("tortoise", ${JSON.stringify(oldSave)})`)
+    await this.run(`localStorage.setItem("tortoise", ${JSON.stringify(save)})`)
     await this.quit()
     await this.open()
   }
 
-  // Puts that same save where a rollback would have set it aside. There has to be a tortoise already.
-  async setOldSaveAside() {
+  // Puts a save where a rollback would have set it aside. There has to be a tortoise already.
+  async setOldSaveAside(save = oldSave) {
     const key = await this.run(`Object.keys(localStorage).find(it => it.endsWith("/tortoise"))`)
-    await this.run(`localStorage.setItem("${key}.unread", ${JSON.stringify(oldSave)})`)
+    await this.run(`localStorage.setItem("${key}.unread", ${JSON.stringify(save)})`)
   }
 
   // Takes up all the room that the site has left, under the key "filler".

@@ -169,6 +169,29 @@ test "case 6: a keeper who's left to it follows the list, and hands it on" {
   expect tab.is_visible("Live 1975") and plan(tab) == ["Clover by the doorstep instructed"]
 }
 
+test "your own crossing, or a skip, stands in the way of that crossing's line and no other" {
+  set_time_limit(120s)
+  tab = open_with(instructed(untended_until(1950), [
+    :keep_standing(:ramp), :keep_standing(:tunnel), :keep_standing(:plank),
+  ]))
+  expect plan(tab) == ["New ramp instructed", "New tunnel instructed"]
+  expect verdicts(tab) == [planned, planned, no_time]
+  tab.click("Build a plank")
+  expect plan(tab) == ["New plank", "New ramp instructed"]
+  expect verdicts(tab) == [planned, no_time, yours]
+  tab.click("Cancel New ramp, instructed")
+  expect plan(tab) == ["New plank", "New tunnel instructed"]
+  expect verdicts(tab) == ["Skipped for this year", planned, yours]
+}
+
+test "a move of your own answers for her sleep, even when its line wasn't due" {
+  tab = open_list(untended_until(1927))
+  write(tab, :sleep_soundly)
+  expect tab.texts(css(".verdict")) == ["Not due: her shelter suits this winter"]
+  for label in ["Close", "Shelter", "The potting shed"] { tab.click(label) }
+  expect verdicts(tab) == [yours] and plan(tab) == ["Winter in the potting shed"]
+}
+
 test "choosing the shelter that she's in keeps her there, whatever the list says" {
   tab = open_with(instructed(untended_until(1940), [:sleep_soundly]))
   if each(false, true) {

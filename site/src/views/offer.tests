@@ -1,3 +1,4 @@
+import json
 import random
 import test_tabs { BrowserTab, css, open_tab, wait }
 import ../helpers {
@@ -79,6 +80,50 @@ test "case 4: the offer outlasts other tortoises, and ends only with a yes to he
     expect tab.stored(:unsent, "tortoise") == pebble
     tab.reload()
   }
+}
+
+test "each question names who would go and what would follow, and a no changes nothing" {
+  set_time_limit(120s)
+  tab = moss_over_tansy()
+  live_a_year(tab, 1927)
+  for (button, question, detail) in [
+    (
+      "Start over",
+      "Part with Moss?",
+      "Her shell will be forgotten, and you'll begin again with a new egg.",
+    ),
+    (
+      "Take her back",
+      "Part with Moss?",
+      "Her shell of 1 ring will be forgotten, and Tansy will take her place.",
+    ),
+    (
+      "Say goodbye to her",
+      "Part with Tansy?",
+      "Her shell of 83 rings will be forgotten, and she won't be offered again.",
+    ),
+  ] {
+    tab.click(button)
+    expect tab.texts(css("dialog h2, dialog p")) == [question, detail]
+    tab.click("Keep her")
+    expect keeps(tab, "Moss, with 1 ring") and offers(tab) == ["Tansy, with 83 rings,"]
+  }
+}
+
+test "she returns to where she was, whether that's the ending or a note that's still unread" {
+  set_time_limit(120s)
+  tab = open_tab("/")
+  tab.store(:unsent, "tortoise.unread", save_of(untended_until(2027)))
+  expect tab.is_visible("Hatch the egg") and offers(tab) == ["Tansy, with 100 rings,"]
+  tab.click("Take her back")
+  expect tab.is_visible("Tansy is a hundred") and tab.count(css("dialog")) == 0
+
+  var moss = Life("Moss", 2)
+  while moss.date() < 1940 { moss.live_year() }
+  tab.store(:unsent, "tortoise.unread.2", json.fill(`{"life": ?, "greeted": "edith"}`, moss))
+  expect tab.texts(css(".offer:has(~ .ending) b")) == ["Moss, with 13 rings,"]
+  for label in ["Take her back", "Say goodbye"] { tab.click(label) }
+  expect date_shown(tab) == 1940 and tab.texts(css("dialog h2")) == ["Wilf Harker, evacuee"]
 }
 
 test "case 4: a save that's cut short is never offered, and is left alone" {

@@ -1,5 +1,5 @@
 import test_tabs { css }
-import ../helpers { open_with, plan, untended_until }
+import ../helpers { live_a_year, open_with, plan, untended_until }
 
 with test_tabs
 
@@ -77,6 +77,16 @@ test "a flood is foretold, and then takes the footbridge" {
   expect open_with(life).is_visible("The stream will flood")
   life.live_year()
   expect open_with(life).texts(css(".plan")) == ["The flood took the footbridge."]
+}
+
+test "a winter that takes a crossing and a crop tells of both" {
+  tab = open_with(untended_until(1957))
+  for label in ["Sundial bed", "Violets"] { tab.click(label) }
+  for date in 1957..1960 { live_a_year(tab, date) }
+  tab.click("Build a footbridge")
+  live_a_year(tab, 1960)
+  expect tab.texts(css(".plan"))
+    == ["The flood took the footbridge. The bed by the sundial has died back."]
 }
 
 test "the almanac and the seed packets go by this year's own weather" {
