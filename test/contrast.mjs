@@ -53,7 +53,7 @@ async function useMouse(browser, selector, ...presses) {
   }
 }
 
-inBothThemes("case 7: the chosen card and shelter can be read and stand out, and so do bands and dots", async browser => {
+inBothThemes("the chosen card and shelter can be read and stand out, and so do bands and dots", async browser => {
   assert.ok(await difference(browser, ".afternoons .spent", ".afternoons span:not(.spent)") >= 3)
   const bands = await look(browser, colorsIn => [...document.querySelectorAll(".bands span")]
     .map(it => colorsIn(it.getBoundingClientRect())[0]))

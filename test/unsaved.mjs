@@ -6,7 +6,7 @@ import { saveWithRings } from "./support/saves.mjs"
 
 const sign = `document.querySelector(".visit .unsaved")?.innerText.includes("Tansy isn't saved")`
 
-scenario("case 2: with site data blocked, the sign is there in 1927 and in 1940", async browser => {
+scenario("with site data blocked, the sign is there in 1927 and in 1940", async browser => {
   browser.blockSiteData()
   await browser.open()
   await assert.rejects(browser.run("localStorage"), /SecurityError/)

@@ -171,7 +171,7 @@ test "a tortoise from an old save opens whole, lives on, and stays gone after a 
   expect tab.is_visible("Hatch the egg")
 }
 
-test "case 8: a tortoise from before there were instructions has none, and opening them stops time" {
+test "a tortoise from before there were instructions has none, and opening them stops time" {
   tab = open_tab("/")
   tab.store(
     each(test_tabs.TabStorageArea.unsent, test_tabs.TabStorageArea.local),
@@ -274,7 +274,7 @@ test "years that are lived in a tab of the earlier version count, even after she
   expect kept(tab) == untended_until(1932)
 }
 
-test "but not if they'd rewrite a ring that she has grown since" {
+test "years from that version's tab don't count if they'd rewrite a ring that she has grown since" {
   tab = open_with_old(save_of(untended_until(1928)))
   tab.click("Build a ramp")
   live_a_year(tab, 1928)

@@ -161,7 +161,7 @@ fn leave(edit life: Life) {
   while life.is_kept_by(keeper) and not would_fetch(life, left_in) { live_by_habit(edit life) }
 }
 
-test "case 7: Dolly fetches you in any life's weather, unless there's clover" (seed: Int) {
+test "Dolly fetches you in any life's weather, unless there's clover" (seed: Int) {
   var life = helpers.untended_until(1963, seed: seed)
   life.set_fetching(true)
   leave(edit life)

@@ -11,7 +11,7 @@ const clover = Chore.plant(:doorstep, :clover)
 const mallow = Chore.plant(:sundial, :mallow)
 const sedum = Chore.plant(:pondside, :sedum)
 
-test "case 1: Dolly has one afternoon on tour, and two again the next year" (seed: Int) {
+test "Dolly has one afternoon on tour, and two again the next year" (seed: Int) {
   var life = untended_until(1968, seed: seed)
   expect life.afternoons_left() == 1
   expect life.add_chore(clover) and life.afternoons_left() == 0
@@ -20,12 +20,12 @@ test "case 1: Dolly has one afternoon on tour, and two again the next year" (see
   expect life.afternoons_left() == 2
 }
 
-test "case 2: that's too little for a ramp" (seed: Int) {
+test "Dolly's afternoon on tour is too little for a ramp" (seed: Int) {
   var life = untended_until(1968, seed: seed)
   expect not life.add_chore(ramp) and life.chores().is_empty()
 }
 
-test "case 3: the lines that don't fit on tour wait their turn" (seed: Int) {
+test "the lines that don't fit on tour wait their turn" (seed: Int) {
   var life = instructed(untended_until(1968, seed: seed), [
     :keep_standing(:ramp), :keep_planted(:doorstep, :clover), :keep_planted(:sundial, :mallow),
   ])
@@ -34,7 +34,7 @@ test "case 3: the lines that don't fit on tour wait their turn" (seed: Int) {
   expect life.years[41..].map(year => year.chores) == [[clover], [ramp], [mallow]]
 }
 
-test "case 4: Gareth has time for a footbridge and a bed in 2001 alone" (seed: Int) {
+test "Gareth has time for a footbridge and a bed in 2001 alone" (seed: Int) {
   var life = instructed(untended_until(2000, seed: seed), [
     :keep_standing(:footbridge), :keep_planted(:pondside, :sedum),
   ])
@@ -46,7 +46,7 @@ test "case 4: Gareth has time for a footbridge and a bed in 2001 alone" (seed: I
   expect json.try_decode<Life>(json.encode(life)) == life
 }
 
-test "case 5: Gareth feeds her all through 2001, in every weather that it can have" {
+test "Gareth feeds her all through 2001, in every weather that it can have" {
   set_time_limit(120s)
   var seeds = Map<Weather, Int>()
   for seed in 0..20_000 { seeds[weather_in(2001, seed)] = seed }
@@ -80,7 +80,7 @@ test "being fetched goes by the year's own afternoons and habits" (seed: Int) {
   expect would_fetch(with_baby, 2022) and hungry_seasons(with_baby) == [:spring, :autumn]
 }
 
-test "case 6: Wren's one afternoon goes to the list, and leaves none for her habits" (seed: Int) {
+test "Wren's one afternoon goes to the list, and leaves none for her habits" (seed: Int) {
   var life = instructed(untended_until(2023, seed: seed), [
     :keep_planted(:doorstep, :clover), :keep_planted(:sundial, :mallow),
   ])

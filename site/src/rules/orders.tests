@@ -1,4 +1,4 @@
-// The ticket's cases, each in any life's weather. views/instructions.tests has them on the page.
+// Going down the list, in any life's weather. views/instructions.tests has the same on the page.
 import ../helpers { instructed, ramp_violets_mallow, untended_until, wilfs_lines }
 import ./habits { live_by_habit }
 
@@ -15,7 +15,7 @@ fn chores_through(take life: Life, date: Int) -> List<(Int, List<Chore>)> {
   life.years.filter(year => not year.chores.is_empty()).map(year => (year.date, year.chores))
 }
 
-test "case 1: each line is acted on just when it's due" (seed: Int) {
+test "each line is acted on just when it's due" (seed: Int) {
   life = first_year(seed)
   expect life.instructed() == [ramp, violets] and life.afternoons_left() == 0
   expect orders_for(life).verdicts == [:planned, :planned, :no_time]
@@ -24,7 +24,7 @@ test "case 1: each line is acted on just when it's due" (seed: Int) {
     == [(1927, [ramp, violets]), (1928, [mallow]), (1931, [violets]), (1935, [violets, mallow])]
 }
 
-test "case 2: your own crop is left to die back" (seed: Int) {
+test "your own crop is left to die back" (seed: Int) {
   var life = first_year(seed)
   sedum = Chore.plant(:sundial, :sedum)
   expect life.add_chore(clover) and life.chores() == [clover, ramp]
@@ -34,7 +34,7 @@ test "case 2: your own crop is left to die back" (seed: Int) {
     == [(1927, [clover, sedum]), (1928, [ramp, violets]), (1931, [mallow])]
 }
 
-test "case 3: skipping and reordering" (seed: Int) {
+test "a line that's skipped, or moved above its crossing, waits a year" (seed: Int) {
   var skipped = first_year(seed), moved = first_year(seed)
   skipped.skip_line_for(ramp)
   expect chores_through(skipped, 1928) == [(1927, [mallow]), (1928, [ramp, violets])]
@@ -51,13 +51,13 @@ test "a skip stays with a line that's moved, and goes when the line is written a
   expect life.instructed() == [mallow, ramp]
 }
 
-test "case 4: Wilf's one afternoon" (seed: Int) {
+test "Wilf's one afternoon goes to the first line that fits in it" (seed: Int) {
   life = instructed(untended_until(1940, seed: seed), wilfs_lines)
   expect life.chores() == [:move_to(:cellar)]
   expect orders_for(life).verdicts == [:no_time, :cut_off, :planned, :no_time]
 }
 
-test "case 5: a crossing is rebuilt after a flood, at this keeper's cost" (seed: Int) {
+test "a crossing is rebuilt after a flood, at this keeper's cost" (seed: Int) {
   var life = instructed(untended_until(1960, seed: seed), [:keep_standing(:footbridge)])
   expect life.afternoons_left() == 1
   life.live_year()
@@ -66,7 +66,7 @@ test "case 5: a crossing is rebuilt after a flood, at this keeper's cost" (seed:
   expect life.chores().is_empty() and life.years[33].instructed == [:build(:footbridge)]
 }
 
-test "case 6: Dolly plants her strawberries elsewhere" (seed: Int) {
+test "Dolly plants her strawberries away from a bed that has a line" (seed: Int) {
   var life = instructed(untended_until(1963, seed: seed), [:keep_planted(:doorstep, :clover)])
   for _ in 1963..=1974 { live_by_habit(edit life) }
   expect life.years[36].chores == [clover, :plant(:sundial, :strawberries)]

@@ -15,7 +15,7 @@ fn dots(tab: BrowserTab) -> Int { tab.count(css(".afternoons span")) }
 // The spare afternoons, and whatever is said beside them.
 fn spare(tab: BrowserTab) -> List<Text> { tab.texts(css(".afternoons, .upheaval")) }
 
-test "case 1: Dolly has one afternoon on tour, and two again the next year" {
+test "the dots and the pickers give Dolly one afternoon on tour, and two again the next year" {
   tab = open_with(untended_until(1968))
   expect dots(tab) == 1 and spare(tab) == ["1 afternoon to spare", on_tour]
   for label in ["Doorstep bed", "Clover", "Sundial bed"] { tab.click(label) }
@@ -28,14 +28,14 @@ test "case 1: Dolly has one afternoon on tour, and two again the next year" {
   expect dots(tab) == 2 and spare(tab) == ["2 afternoons to spare"]
 }
 
-test "case 2: a ramp is refused on tour" {
+test "a ramp is refused on tour" {
   tab = open_with(untended_until(1968))
   tab.click("Build a ramp")
   expect tab.is_visible("A ramp takes 2 afternoons, and Dolly has 1 to spare.")
   expect plan(tab).is_empty()
 }
 
-test "case 3: the list says what there's no time for, and those lines wait their turn" {
+test "the list says what there's no time for, and those lines wait their turn" {
   tab = open_with(untended_until(1968))
   tab.click("Instructions")
   write(tab, :keep_standing(:ramp))
@@ -51,7 +51,7 @@ test "case 3: the list says what there's no time for, and those lines wait their
   expect deeds(tab) == "Dolly planted mallow by the sundial (as instructed)"
 }
 
-test "case 4: Gareth's three afternoons are spent, and outlast a reload" {
+test "Gareth's three afternoons are spent, and outlast a reload" {
   tab = open_with(instructed(untended_until(2000), [
     :keep_standing(:footbridge), :keep_planted(:pondside, :sedum),
   ]))
@@ -66,7 +66,7 @@ test "case 4: Gareth's three afternoons are spent, and outlast a reload" {
   expect dots(tab) == 1 and spare(tab) == ["1 afternoon to spare"]
 }
 
-test "case 5: left to himself, Gareth sees to the garden in 2001, and forgets it again" {
+test "left to himself, Gareth sees to the garden in 2001, and forgets it again" {
   tab = open_with(untended_until(2001))
   tab.click("Leave it to Gareth till 2002")
   wait(500ms)
@@ -77,7 +77,7 @@ test "case 5: left to himself, Gareth sees to the garden in 2001, and forgets it
   expect deeds(tab) == "Gareth left the garden to itself"
 }
 
-test "case 6: with a new baby, Wren follows one line and has no time for more" {
+test "with a new baby, Wren follows one line and has no time for more" {
   tab = open_with(instructed(untended_until(2023), [
     :keep_planted(:doorstep, :clover), :keep_planted(:sundial, :mallow),
   ]))

@@ -20,7 +20,7 @@ fn fetched_in_1964() -> BrowserTab {
   tab
 }
 
-test "case 7: you're fetched before a hungry year, and can insist on it" {
+test "you're fetched before a hungry year, and can insist on it" {
   tab = fetched_in_1964()
   expect tab.is_visible("Live 1964") and tab.has_text(css(".caption"), "with 37 rings")
   expect tab.count(css(".plan button")) == 0 and notice(tab) == lawn_in("spring and autumn")
@@ -29,7 +29,7 @@ test "case 7: you're fetched before a hungry year, and can insist on it" {
   expect tab.is_visible("Live 1965") and notice(tab) == lawn_in("spring and autumn")
 }
 
-test "case 7: the notice follows the plan, and once she's fed, time runs on to the next keeper" {
+test "the notice follows the plan, and once she's fed, time runs on to the next keeper" {
   set_time_limit(120s)
   tab = fetched_in_1964()
   for label in ["Doorstep bed", "Violets"] { tab.click(label) }

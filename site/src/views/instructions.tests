@@ -88,7 +88,7 @@ fn plant(tab: BrowserTab, bed: Str, crop: Str) {
   tab.click(crop)
 }
 
-test "case 1: the plan, the garden, the cards and the afternoons count the instructed chores" {
+test "the plan, the garden, the cards and the afternoons count the instructed chores" {
   tab = open_list(untended_until(1927))
   for line in ramp_violets_mallow { write(tab, line) }
   expect tab.texts(css(".verdict")) == [planned, planned, no_time]
@@ -103,7 +103,7 @@ test "case 1: the plan, the garden, the cards and the afternoons count the instr
   expect verdicts(tab) == ["Not due: it's still standing", "Not due: the bed isn't bare", planned]
 }
 
-test "case 2: your own chores come first, and may use every afternoon" {
+test "your own chores come first, and may use every afternoon" {
   tab = open_with(instructed(untended_until(1927), ramp_violets_mallow))
   plant(tab, "Doorstep", "Clover")
   expect plan(tab) == ["Clover by the doorstep", "New ramp instructed"]
@@ -114,7 +114,7 @@ test "case 2: your own chores come first, and may use every afternoon" {
   expect plan(tab) == ["Clover by the doorstep", "New ramp instructed"]
 }
 
-test "case 3: cancelling an instructed chore, in the plan or in the garden, skips it for a year" {
+test "cancelling an instructed chore, in the plan or in the garden, skips it for a year" {
   tab = open_with(instructed(untended_until(1927), ramp_violets_mallow))
   expect tab.attribute("Build a ramp", "aria-pressed") == "true"
   tab.click(each("Cancel New ramp, instructed", "Build a ramp"))
@@ -126,7 +126,7 @@ test "case 3: cancelling an instructed chore, in the plan or in the garden, skip
   expect plan(tab) == ["New ramp instructed", "Violets in the rockery instructed"]
 }
 
-test "case 3: a bed that comes before its crossing waits a year" {
+test "a bed that comes before its crossing waits a year" {
   tab = open_list(instructed(untended_until(1927), ramp_violets_mallow))
   for key in ["space", "up", "space"] { tab.press_in("Move {violets}", key) }
   expect tab.texts(css(".verdict")) == [cut_off, planned, planned]
@@ -136,14 +136,14 @@ test "case 3: a bed that comes before its crossing waits a year" {
   expect plan(tab) == ["Violets in the rockery instructed"]
 }
 
-test "case 4: a line that doesn't fit is passed over, and a later one may still fit" {
+test "a line that doesn't fit is passed over, and a later one may still fit" {
   tab = open_with(instructed(untended_until(1940), wilfs_lines))
   expect plan(tab) == ["Winter in the apple cellar instructed"]
   expect tab.is_visible("Sleeps soundly in the apple cellar")
   expect verdicts(tab) == [no_time, cut_off, planned, no_time]
 }
 
-test "case 5: a ring tells what was instructed, even once the line is struck out" {
+test "a ring tells what was instructed, even once the line is struck out" {
   tab = open_with(instructed(untended_until(1960), [:keep_standing(:footbridge)]))
   expect tab.is_visible("1 afternoon to spare")
   live_a_year(tab, 1960)
@@ -157,7 +157,7 @@ test "case 5: a ring tells what was instructed, even once the line is struck out
   expect deeds(tab) == "Arthur built a footbridge over the stream (as instructed)"
 }
 
-test "case 6: a keeper who's left to it follows the list, and hands it on" {
+test "a keeper who's left to it follows the list, and hands it on" {
   set_time_limit(120s)
   tab = open_with(instructed(untended_until(1963), [:keep_planted(:doorstep, :clover)]))
   tab.click("Leave it to Dolly till 1974")

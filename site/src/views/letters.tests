@@ -16,7 +16,7 @@ test "a new keeper finds a note from the last, which stays until it's been read"
   expect tab.texts(css(".memory h3")) == ["1939 · Edith Marlowe, schoolmistress"]
 }
 
-test "case 7: an introduction names the year that follows the diary, if the keeper has one" {
+test "an introduction names the year that follows the diary, if the keeper has one" {
   set_time_limit(120s)
   (date, words) = each(
     (1927, "Edith can spare 3 afternoons a year. Left to herself, she does"),

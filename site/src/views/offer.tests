@@ -45,7 +45,7 @@ fn offers(tab: BrowserTab) -> List<Text> { tab.texts(css(".offer b")) }
 
 fn keeps(tab: BrowserTab, who: Str) -> Bool { tab.has_text(css(".caption"), "{who}:") }
 
-test "case 3: she's offered back, and returns whole once you've agreed to part with the hatchling" {
+test "she's offered back, and returns whole once you've agreed to part with the hatchling" {
   set_time_limit(120s)
   tab = moss_over_tansy()
   expect keeps(tab, "Moss, with 0 rings") and offers(tab) == ["Tansy, with 83 rings,"]
@@ -63,7 +63,7 @@ test "case 3: she's offered back, and returns whole once you've agreed to part w
   }
 }
 
-test "case 4: the offer outlasts other tortoises, and ends only with a yes to her own goodbye" {
+test "the offer outlasts other tortoises, and ends only with a yes to her own goodbye" {
   set_time_limit(120s)
   tab = moss_over_tansy()
   for label in ["Start over", "Say goodbye"] { tab.click(label) }
@@ -126,7 +126,7 @@ test "she returns to where she was, whether that's the ending or a note that's s
   expect date_shown(tab) == 1940 and tab.texts(css("dialog h2")) == ["Wilf Harker, evacuee"]
 }
 
-test "case 4: a save that's cut short is never offered, and is left alone" {
+test "a save that's cut short is never offered, and is left alone" {
   tab = open_tab("/")
   cut_short = save_of(tansy())[..5000]
   hatch_over(tab, cut_short, "Moss")

@@ -23,7 +23,7 @@ fn on_a_phone(date: Int) -> BrowserTab {
   tab
 }
 
-test "case 8: a swipe up from the strip only scrolls, and a tap or a drag along it chooses" {
+test "a swipe up from the strip only scrolls, and a tap or a drag along it chooses" {
   set_time_limit(180s)
   tab = on_a_phone(2017)
   (middle, was_at) = (spot_of(tab, 1968), page_top(tab))

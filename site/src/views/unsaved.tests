@@ -12,7 +12,7 @@ fn signs(tab: BrowserTab) -> List<Text> { tab.texts(css(".left-page .unsaved")) 
 const sign =
   "Tansy isn't saved, so leaving would lose her latest years. " + "Storage may be full or blocked."
 
-test "case 1: the sign stays through Arthur's years in a full browser, and goes once she's saved" {
+test "the sign stays through Arthur's years in a full browser, and goes once she's saved" {
   set_time_limit(120s)
   tab = open_with(untended_until(1950))
   tab.set_storage_full(true)
@@ -35,7 +35,7 @@ test "case 1: the sign stays through Arthur's years in a full browser, and goes 
   expect tab.has_text(css(".caption"), "Tansy, with 37 rings") and signs(tab).is_empty()
 }
 
-test "case 2: the sign is there for a whole century that can't be saved, and never in one that is" {
+test "the sign is there for a whole century that can't be saved, and never in one that is" {
   set_time_limit(300s)
   is_refused = each(true, false)
   tab = open_tab("/")
