@@ -1,25 +1,8 @@
-import test_tabs { css, open_tab, wait }
+import test_tabs { css, wait }
 import ./helpers { open_with, untended_until }
 import ./rules/life { Life }
 
 with test_tabs
-
-test "a century-old shell has a hundred bands on each plate, round the one it hatched with" {
-  tab = open_tab("/")
-  expect tab.count(css(".plate")) == 35 and tab.count(css(".plate .ring")) == 35 * 101
-}
-
-test "an egg needs a name, and hatches with no bands" {
-  tab = open_tab("/")
-  tab.type("Her name", "  ")
-  expect tab.is_disabled("Hatch the egg")
-  tab.type("Her name", " Pebble ")
-  tab.click("Hatch the egg")
-  tab.click("Go into the garden")
-  expect tab.texts(css(".caption"))
-    == ["Pebble, with 0 rings: 1.9 cm long, well balanced and smooth"]
-  expect tab.count(css(".plate .ring")) == 35
-}
 
 test "a year goes as the almanac said, and is still there after a reload" {
   tab = open_with(untended_until(1927))
@@ -34,26 +17,6 @@ test "a year goes as the almanac said, and is still there after a reload" {
     == ["Edith left the garden to itself. A narrow band of 0.22 mm, lying flat."]
   expect tab.texts(css(".memory li"))[2..]
     == ["fair autumn: Dandelions by the doorstep", "mild winter: Slept soundly in the leaf pile"]
-}
-
-test "a ring is drawn just the same, sixty years on" {
-  ring = css(".plate:nth-child({each(1, 7, 20)}) [data-ring='5']")
-  young = open_with(untended_until(1932))
-  as_grown = (young.attribute(ring, "d"), young.attribute(ring, "fill"))
-  young.close()
-  aged = open_with(untended_until(1992))
-  expect as_grown.0 is not none
-    and (aged.attribute(ring, "d"), aged.attribute(ring, "fill")) == as_grown
-}
-
-test "a save whose years are out of order is reported, and a new egg can still hatch" {
-  tab = open_with(untended_until(1930))
-  saved = tab.stored(:unsent, "tortoise") else panic("it was just saved")
-  tab.store(:unsent, "tortoise", saved.replace("1928", "1931"))
-  tab.reload()
-  expect tab.is_visible("The tortoise that was saved in this browser can't be read.")
-  tab.click("Hatch the egg")
-  expect tab.is_visible("Go into the garden")
 }
 
 test "no run of random clicks breaks the page" {

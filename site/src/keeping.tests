@@ -21,6 +21,16 @@ test "a save that no keeper could have made is reported, and set aside when a ne
   expect tab.stored(:unsent, "tortoise.unread") == text
 }
 
+test "a save whose years are out of order is reported, and a new egg can still hatch" {
+  tab = open_with(untended_until(1930))
+  text = saved_text(tab)
+  tab.store(:unsent, "tortoise", text.replace("1928", "1931"))
+  tab.reload()
+  expect tab.is_visible("The tortoise that was saved in this browser can't be read.")
+  tab.click("Hatch the egg")
+  expect tab.is_visible("Go into the garden")
+}
+
 test "a tab that has missed her hatching doesn't hatch another over her" {
   tab = open_tab("/")
   tab.store(:unsent, "tortoise", save_of(untended_until(1930)), is_heard: false)
@@ -304,17 +314,4 @@ test "a goodbye clears her old save, and nobody else's" {
   tab.store(:local, "tortoise", save_of(untended_until(1930)))
   say_goodbye(tab)
   expect tab.stored(:local, "tortoise") == save_of(untended_until(1930))
-}
-
-test "Edith plants the clover that was planned, and then her own violets" {
-  tab = open_with(untended_until(1927))
-  tab.click("Sundial bed")
-  tab.click("Clover")
-  tab.click("Leave it to Edith till 1939")
-  wait(500ms)
-  expect kept(tab).years[0].chores == [:plant(:sundial, :clover), :plant(:doorstep, :violets)]
-  expect tab.has_text(
-    css(".deeds"),
-    "Edith planted clover by the sundial and planted violets by the doorstep.",
-  )
 }

@@ -1,5 +1,5 @@
 import test_tabs { BrowserTab, becomes_true, css, open_tab, wait }
-import ./helpers { open_with, plan, save_of, untended_until }
+import ./helpers { kept, open_with, plan, save_of, untended_until }
 
 with test_tabs
 
@@ -62,6 +62,19 @@ test "a keeper who's left to it stops when the next one comes" {
   wait(10s)
   tab.click("Go into the garden")
   expect tab.is_visible("Year 14 of 100") and tab.is_visible("1 afternoon to spare")
+}
+
+test "Edith plants the clover that was planned, and then her own violets" {
+  tab = open_with(untended_until(1927))
+  tab.click("Sundial bed")
+  tab.click("Clover")
+  tab.click("Leave it to Edith till 1939")
+  wait(500ms)
+  expect kept(tab).years[0].chores == [:plant(:sundial, :clover), :plant(:doorstep, :violets)]
+  expect tab.has_text(
+    css(".deeds"),
+    "Edith planted clover by the sundial and planted violets by the doorstep.",
+  )
 }
 
 test "you can take over from a keeper at any year" {

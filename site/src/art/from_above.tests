@@ -1,5 +1,5 @@
 // These measure the page's own markup, so they don't depend on how the view came by it.
-import test_tabs { BrowserTab, css }
+import test_tabs { BrowserTab, css, open_tab }
 import ../helpers { fed_until, open_with, untended_until }
 import ../rules/plants { Plant }
 import ../shapes/measuring { inset, points_in, read_point, rounding, seams_of }
@@ -51,4 +51,26 @@ test "every year shows as a band all round every plate, even a year of lawn gras
   for ring in 0..=12 {
     expect tab.count(css(".plate > [data-ring='{ring}']:nth-child({13 - ring})")) == 35
   }
+}
+
+test "the mark on a plate lies between a band's own edge and the one before" {
+  tab = open_with(untended_until(1931))
+  tab.click("Earlier ring")
+  edges = [2, 3].filter_map(it => tab.attribute(css(".plate:first-child [data-ring='{it}']"), "d"))
+  expect tab.attribute(css(".plate:first-child .marked"), "d") == edges.join("")
+}
+
+test "a ring is drawn just the same, sixty years on" {
+  ring = css(".plate:nth-child({each(1, 7, 20)}) [data-ring='5']")
+  young = open_with(untended_until(1932))
+  as_grown = (young.attribute(ring, "d"), young.attribute(ring, "fill"))
+  young.close()
+  aged = open_with(untended_until(1992))
+  expect as_grown.0 is not none
+    and (aged.attribute(ring, "d"), aged.attribute(ring, "fill")) == as_grown
+}
+
+test "a century-old shell has a hundred bands on each plate, round the one it hatched with" {
+  tab = open_tab("/")
+  expect tab.count(css(".plate")) == 35 and tab.count(css(".plate .ring")) == 35 * 101
 }

@@ -1,5 +1,5 @@
 import test_tabs { css }
-import ../helpers { fed_until, open_with }
+import ../helpers { fed_until, open_with, untended_until }
 import ../shapes/measuring { points_in, rounding, seams_of }
 
 with test_tabs
@@ -20,4 +20,23 @@ test "from the side, the page draws every ring of 26 plates, which meet at all 5
   })
 
   expect seams_of(edges, rounding).size == 56
+}
+
+test "a diet of strawberries shows as peaks from the side" {
+  var spoiled = untended_until(1927), steady = untended_until(1927)
+  for _ in 0..10 {
+    expect spoiled.add_chore(:plant(:doorstep, :strawberries))
+      and steady.add_chore(:plant(:doorstep, :clover))
+    spoiled.live_year()
+    steady.live_year()
+  }
+
+  tops = [spoiled, steady].map(life => {
+    tab = open_with(life)
+    tab.resize(1360, 820)
+    tab.click("From the side")
+    tab.bounding_box(css(".stage g:has(> .peak)")).y
+  })
+
+  expect tops[0] < tops[1] - 25
 }

@@ -1,5 +1,5 @@
 // These aim at spots on the shell, and work out from its markup which band was painted there.
-import test_tabs { BrowserTab, css }
+import test_tabs { BrowserTab, css, wait }
 import ../helpers { open_with, untended_until }
 import ../shapes/measuring { encloses, points_in, read_point }
 import ../shapes/points { Point }
@@ -61,4 +61,28 @@ test "a spot brings back the band that's painted there, however thin, on any kin
     tab.point_at(css(".tortoise"), aim.x, aim.y)
     expect tab.attribute("Ring", "aria-valuetext") == "{1927 + i}, Edith Marlowe"
   }
+}
+
+test "a finger just inside a band's edge finds that band, and not the ones painted under it" {
+  tab = open_with(untended_until(1931))
+  tab.resize(1600, 1100)
+  for ring in 1..=4 {
+    band = css(".plate:nth-child(3) [data-ring='{ring}']")
+    tab.finger_down(band, 1, tab.bounding_box(band).height / 2)
+    tab.finger_up()
+    expect tab.attribute("Ring", "aria-valuetext") == "{1926 + ring}, Edith Marlowe"
+    wait(1s)
+  }
+}
+
+test "the middle of Wilf's first hairline brings back Wilf, and not the year inside it" {
+  tab = open_with(untended_until(1942))
+  tab.resize(1600, 1100)
+  for _ in 0..3 { tab.click("Zoom in") }
+  edges = [13, 14].map(it => tab.bounding_box(css(".plate:nth-child(3) [data-ring='{it}']")))
+  stage = tab.bounding_box(css(".stage"))
+  middle = (edges[0].x + edges[0].width + edges[1].x + edges[1].width) / 2.0
+  tab.finger_down(css(".stage"), middle - stage.x, stage.height / 2.0)
+  tab.finger_up()
+  expect tab.texts(css(".memory h3")) == ["1940 · Wilf Harker, evacuee"]
 }

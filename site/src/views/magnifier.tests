@@ -132,3 +132,15 @@ test "a click that strays over the edge of the glass still chooses its ring" {
   tab.hover(css("h1"))
   expect ring_shown(tab) == pointed_at
 }
+
+test "dragging a magnified shell to find a band doesn't turn the page from it" {
+  tab = open_tab("/")
+  tab.click("Earlier ring")
+  for _ in 0..2 { tab.click("Zoom in") }
+  tab.point_at(css(".stage"), 250, 150)
+  tab.pointer_down()
+  tab.point_at(css(".stage"), 350, 150)
+  tab.pointer_up()
+  tab.hover(css("h1"))
+  expect tab.attribute("Ring", "aria-valuetext") == "2025, Wren Harker"
+}

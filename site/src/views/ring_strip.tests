@@ -1,5 +1,7 @@
-import test_tabs { BrowserTab, css }
-import ../helpers { fed_until, open_with }
+import test_tabs { BrowserTab, css, open_tab }
+import ../helpers { fed_until, open_with, untended_until }
+import ../rules/habits { live_by_habit }
+import ../rules/keepers { Keeper }
 
 with test_tabs
 
@@ -106,4 +108,56 @@ test "a finger that slides a little and lifts chooses where it ends, and a mouse
   tab.point_at(slider, spot_of(tab, 1930), 15)
   tab.pointer_down()
   expect year_shown(tab) == "1930"
+}
+
+test "the keys and the buttons step through the rings, and stop at the newest" {
+  tab = open_tab("/")
+  tab.click("Later ring")
+  expect tab.attribute("Ring", "aria-valuetext") == "2026, Wren Harker"
+  for _ in 0..9 { tab.press_in("Ring", "left") }
+  tab.click("Earlier ring")
+  expect tab.texts(css(".memory h3")) == ["2016 · Ife Okafor, midwife"]
+}
+
+test "a drag along the strip follows the pointer, until it's let go" {
+  tab = open_tab("/")
+  tab.resize(1360, 820)
+  tab.point_at(css(".bands span:nth-child(11)"), 2, 10)
+  tab.pointer_down()
+  expect tab.attribute("Ring", "aria-valuetext") == "1936, Edith Marlowe"
+  tab.point_at(css(".bands span:nth-child(61)"), 2, 10)
+  tab.pointer_up()
+  tab.point_at(css(".bands span:nth-child(90)"), 2, 10)
+  expect tab.attribute("Ring", "aria-valuetext") == "1986, Nirmala Shah"
+}
+
+test "each keeper's name on the strip starts under their first band" {
+  tab = open_tab("/")
+  tab.resize(1360, 820)
+  for i, first_ring in [1, 14, 20, 37, 49, 68, 77, 91] {
+    band = tab.bounding_box(css(".bands span:nth-child({first_ring + 1})"))
+    expect (tab.bounding_box(css(".reigns span:nth-of-type({i + 1})")).x - band.x).abs() <= 2
+    expect (tab.bounding_box(css(".names span", text: Keeper.all[i].first_name)).x - band.x).abs()
+      <= 2
+  }
+}
+
+test "every keeper's whole name is on the strip, however little horn they left, even on a phone" {
+  set_time_limit(120s)
+
+  // Old Mab, a shell of hairlines, and one whose first keepers are dwarfed by the later ones.
+  var late_bloomer = untended_until(1975)
+  while late_bloomer.date() < 2018 { live_by_habit(edit late_bloomer) }
+  tab = match each(0..3) {
+    0 => open_tab("/")
+    1 => open_with(untended_until(2018))
+    else => open_with(late_bloomer)
+  }
+
+  for width in [360, 1360] {
+    tab.resize(width, 820)
+    expect tab.texts(css(".names span")).sorted()
+      == ["Arthur", "Dolly", "Edith", "Gareth", "Ife", "Nirmala", "Wilf", "Wren"]
+    expect not tab.overflows_horizontally(css(".names, .names span"))
+  }
 }
