@@ -2,6 +2,7 @@ import test_tabs { BrowserTab, becomes_true, css, open_blank_tab, open_tab, wait
 import ./helpers {
   fetch_switch, kept, live_a_year, open_with, plan, save_of, saved_text, untended_until,
 }
+import ./rules/habits { live_by_habit }
 
 with test_tabs
 
