@@ -11,11 +11,19 @@ import ./views/running_head { RunningHead }
 import ./views/visit { Visit }
 
 // Nothing on the page can lose a year of hers, unless someone has agreed to part with her.
-claim never uses Storage.set except [keeping.save]
+claim never uses Storage.set except [
+  keeping.save,
+  keeping.save_again,
+  keeping.part_with,
+  keeping.part_with_offered,
+]
 
 claim before keeping.save(change) {
-  change is not :for_tortoise(_, :part) | :part_with_offered(_) or dialog.confirm returned true
+  change is not :for_tortoise(_, :part) or dialog.confirm returned true
 }
+
+claim before keeping.part_with(_) { dialog.confirm returned true }
+claim before keeping.part_with_offered(_) { dialog.confirm returned true }
 
 // She's on the cover, so that there's a whole shell to read before one's own has grown.
 const elder = century_by_habit("Old Mab", 2)

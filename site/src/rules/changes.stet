@@ -12,10 +12,8 @@ pub data Saved is Json { life: Life? = none, greeted: Keeper? = none }
 
 // Every tortoise has the same dates and keepers, so a deed has to name her by her seed.
 pub type Change =
-  | nothing
   | hatch(name: Text, seed: Int)
   | bring_back(Saved)
-  | part_with_offered(Life)
   | for_tortoise(seed: Int, deed: Deed)
 
 pub type Deed =
@@ -141,7 +139,6 @@ pub fn Saved.apply(edit self, change: Change) {
   }
 
   match change {
-    :nothing | :part_with_offered(_) => {}
     :bring_back(returning) => if @life is none { self = returning }
     :hatch(name, seed) => if @life is none { @life = Life(name, seed) }
     :for_tortoise(seed, deed) => if edit @life is some(life) and life.seed == seed {
