@@ -12,6 +12,18 @@ import ./weather { Season, Sky, Weather, warm_hours }
 pub type Chore = plant(Bed, Plant) | build(Crossing) | move_to(Shelter)
 pub Chore is Json
 
+// What a chore or a line is for. A bed holds one crop and the tortoise sleeps in one place, so a
+// plan has at most one chore for each of these, and the list at most one line.
+pub type Subject = bed(Bed) | crossing(Crossing) | shelter
+
+pub fn Chore.subject(self) -> Subject {
+  match self {
+    :plant(bed, _) => :bed(bed)
+    :build(crossing) => :crossing(crossing)
+    :move_to(_) => :shelter
+  }
+}
+
 // The years that are left include this one.
 pub data Crop { plant: Plant, years_left: Int }
 

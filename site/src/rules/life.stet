@@ -3,7 +3,7 @@ import json { Json }
 import ./garden { Chore, Day, Garden }
 import ./growth { Growth, hatchling }
 import ./keepers { Keeper, afternoons_in, keeper_in }
-import ./lines { Line, has_no_rivals }
+import ./lines { Line, has_one_line_per_subject }
 import ./orders { orders_for }
 import ./plates { Site, reach }
 import ./shelters { sleep_in }
@@ -30,7 +30,7 @@ pub type Life {
   }
   claim could_have_been_planned(@plan, first_year + @years.size)
   claim @years.size < century or @plan.is_empty()
-  claim has_no_rivals(@lines)
+  claim has_one_line_per_subject(@lines)
   claim every year in @years {
     every chore in year.instructed { year.chores.has(chore) }
   }
@@ -93,7 +93,7 @@ pub fn cost_of(chores: [Chore], keeper: Keeper) -> Int { chores.sum(chore => kee
 
 fn fit_in(chores: [Chore], keeper: Keeper, afternoons: Int) -> Bool {
   cost_of(chores, keeper) <= afternoons and every later in 0..chores.size {
-    every earlier in 0..later { not clashes(chores[earlier], chores[later]) }
+    every earlier in 0..later { chores[earlier].subject() != chores[later].subject() }
   }
 }
 
@@ -115,19 +115,13 @@ pub fn Life.afternoons_left(self) -> Int {
   @afternoons() - cost_of(@chores(), @keeper())
 }
 
-// A bed holds one crop and the tortoise sleeps in one place, so a new choice replaces the old.
-fn clashes(a: Chore, b: Chore) -> Bool {
-  match (a, b) {
-    (:plant(bed, _), :plant(other, _)) => bed == other
-    (:move_to(_), :move_to(_)) => true
-    else => a == b
-  }
+pub fn Life.has_line_for(self, chore: Chore) -> Bool {
+  @lines.any(line => line.subject() == chore.subject())
 }
 
-pub fn Life.has_line_for(self, chore: Chore) -> Bool { @lines.any(line => line.is_about(chore)) }
-
+// A new choice replaces the old one for the same subject.
 fn Life.plan_with(self, chore: Chore) -> List<Chore> {
-  @plan.filter(other => not clashes(chore, other)) + [chore]
+  @plan.filter(other => chore.subject() != other.subject()) + [chore]
 }
 
 // Your own chores may use every afternoon, so the instructed ones don't count here.
@@ -141,7 +135,7 @@ pub fn Life.add_chore(edit self, chore: Chore) -> Bool {
   claim if result { @plan.has(chore) and @can_do(@chores()) } else { identical(self, old self) }
 
   claim @years == old @years
-  claim every other in old @plan { clashes(chore, other) or @plan.has(other) }
+  claim every other in old @plan { chore.subject() == other.subject() or @plan.has(other) }
 
   if not @has_time_for(chore) { return false }
   @plan = @plan_with(chore)
@@ -152,28 +146,28 @@ pub fn Life.add_chore(edit self, chore: Chore) -> Bool {
 pub fn Life.drop_chore(edit self, chore: Chore) {
   claim @years == old @years
   claim not @plan.has(chore)
-  claim every other in old @plan { clashes(chore, other) or @plan.has(other) }
+  claim every other in old @plan { chore.subject() == other.subject() or @plan.has(other) }
 
-  @plan.retain(other => not clashes(chore, other))
+  @plan.retain(other => chore.subject() != other.subject())
 }
 
 // A new line goes last, or takes the place of the old one for the same thing.
 pub fn Life.write_line(edit self, line: Line) {
   claim @years == old @years and @plan == old @plan
   claim @lines
-    == if (old @lines).any(other => other.rivals(line)) {
-      (old @lines).map(other => if other.rivals(line) { line } else { other })
+    == if (old @lines).any(other => other.subject() == line.subject()) {
+      (old @lines).map(other => if other.subject() == line.subject() { line } else { other })
     } else {
       old @lines + [line]
     }
 
-  if @lines.find_where(other => other.rivals(line)) is some(place) {
+  if @lines.find_where(other => other.subject() == line.subject()) is some(place) {
     @lines[place] = line
   } else {
     @lines.push(line)
   }
 
-  @skipped.retain(other => not other.rivals(line))
+  @skipped.retain(other => other.subject() != line.subject())
 }
 
 pub fn Life.strike_line(edit self, line: Line) {
@@ -202,7 +196,7 @@ pub fn Life.skip_line_for(edit self, chore: Chore) {
   claim @years == old @years and @plan == old @plan and @lines == old @lines
   claim not @instructed().has(chore)
 
-  @skipped = @lines.filter(line => line.is_about(chore) or @skipped.has(line))
+  @skipped = @lines.filter(line => line.subject() == chore.subject() or @skipped.has(line))
 }
 
 pub fn Life.set_fetching(edit self, is_on: Bool) { @wants_fetching = is_on }

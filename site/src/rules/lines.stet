@@ -1,6 +1,6 @@
 // A line in the list of instructions that's left for the keepers.
 import json { Json }
-import ./garden { Chore, Garden }
+import ./garden { Chore, Garden, Subject }
 import ./paths { Crossing }
 import ./plants { Bed, Plant }
 import ./shelters { shelter_for }
@@ -8,6 +8,14 @@ import ./weather { Winter }
 
 pub type Line = keep_planted(Bed, Plant) | keep_standing(Crossing) | sleep_soundly
 pub Line is Json
+
+pub fn Line.subject(self) -> Subject {
+  match self {
+    :keep_planted(bed, _) => :bed(bed)
+    :keep_standing(crossing) => :crossing(crossing)
+    :sleep_soundly => :shelter
+  }
+}
 
 pub fn Line.chore(self, winter: Winter) -> Chore {
   match self {
@@ -26,26 +34,8 @@ pub fn Line.is_due(self, garden: Garden, winter: Winter) -> Bool {
   }
 }
 
-pub fn Line.is_about(self, chore: Chore) -> Bool {
-  match (self, chore) {
-    (:keep_planted(bed, _), :plant(other, _)) => bed == other
-    (:keep_standing(crossing), :build(other)) => crossing == other
-    (:sleep_soundly, :move_to(_)) => true
-    else => false
-  }
-}
-
-// Whether both are for the same bed or crossing, or for her sleep.
-pub fn Line.rivals(self, other: Line) -> Bool {
-  match (self, other) {
-    (:keep_planted(bed, _), :keep_planted(other_bed, _)) => bed == other_bed
-    else => self == other
-  }
-}
-
-// Each bed and crossing, and her sleep, has one line at most.
-pub fn has_no_rivals(lines: [Line]) -> Bool {
+pub fn has_one_line_per_subject(lines: [Line]) -> Bool {
   every later in 0..lines.size {
-    every earlier in 0..later { not lines[earlier].rivals(lines[later]) }
+    every earlier in 0..later { lines[earlier].subject() != lines[later].subject() }
   }
 }

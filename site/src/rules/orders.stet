@@ -53,7 +53,7 @@ pub fn orders_for(life: Life) -> Orders {
 
     verdict = verdict_on(line, life, inherited, orders.chores)
     prove if verdict == :planned {
-      (every chore in life.plan + orders.chores { not line.is_about(chore) })
+      (every chore in life.plan + orders.chores { line.subject() != chore.subject() })
         and life.can_do(life.plan + orders.chores)
     }
 
@@ -68,7 +68,7 @@ spec fn is_true_of(verdict: Verdict, line: Line, life: Life, chores: [Chore]) ->
   (keeper, winter) = (life.keeper(), life.weather().winter)
   (verdict == :planned) == chores.has(line.chore(winter)) and match verdict {
     :planned => true
-    :yours => life.plan.any(own => line.is_about(own))
+    :yours => life.plan.any(own => line.subject() == own.subject())
     :not_due => not line.is_due(life.inherited_garden(), winter)
     :skipped => life.skipped.has(line)
     :cut_off => line is :keep_planted(_, _)
@@ -82,7 +82,7 @@ spec fn is_true_of(verdict: Verdict, line: Line, life: Life, chores: [Chore]) ->
 fn verdict_on(line: Line, life: Life, inherited: Garden, earlier: [Chore]) -> Verdict {
   so_far = life.plan + earlier
   (keeper, winter) = (life.keeper(), life.weather().winter)
-  if life.plan.any(own => line.is_about(own)) { return :yours }
+  if life.plan.any(own => line.subject() == own.subject()) { return :yours }
   if not line.is_due(inherited, winter) { return :not_due }
   if life.skipped.has(line) { return :skipped }
   if line is :keep_planted(bed, _) and inherited.after(so_far).route_to(bed) is none {

@@ -117,7 +117,8 @@ view NewLine(life: Life) {
       :sleep => {}
     }
     <button class="primary">"Write it down"</button>
-    if life.lines.first_where(other => other.rivals(@line)) is some(other) and other != @line {
+    if life.lines.first_where(other => other.subject() == @line.subject()) is some(other)
+        and other != @line {
       <small>"This will take the place of “{name_line(other)}”."</small>
     }
   </form>
