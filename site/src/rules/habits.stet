@@ -4,9 +4,9 @@ import ./keepers { Keeper, Upheaval }
 import ./life { Life, cost_of }
 import ./paths { Crossing }
 import ./plants { Bed, Plant }
-import ./shelters { Shelter, sleep_in }
+import ./shelters { Shelter, Sleep, sleep_in }
 import ./weather { Season }
-import ./year { band_from }
+import ./year { Meals, band_from }
 
 fn would_think_of(keeper: Keeper, chore: Chore, date: Int) -> Bool {
   match keeper {
@@ -40,20 +40,25 @@ pub fn ideas_of(life: Life) -> List<Chore> {
     }
   }
 
+  (inherited, cards) = (life.inherited_garden(), life.outlook().meals)
   var planned = life.chores()
   given = planned.size
   loop {
-    chores = best_idea(life, planned) else break
-    planned.extend(chores)
+    invariant planned.size == given or life.can_do(planned)
+    invariant has_every_meal_of(life.meals_in(inherited.after(planned)), cards)
+
+    idea = best_idea(life, inherited, cards, planned) else break
+    planned.extend(idea)
   }
 
   // A crossing may do nothing for this year, so it gets only the spare time.
-  inherited = life.inherited_garden()
   for crossing in Crossing.all {
+    invariant planned.size == given or life.can_do(planned)
+    invariant has_every_meal_of(life.meals_in(inherited.after(planned)), cards)
+
     chore = Chore.build(crossing)
     if not inherited.crossings.has(crossing)
-        and would_add(life, planned, [chore])
-        and keeps_her_meals(life, planned[..] + [chore]) {
+        and consider(life, inherited, cards, planned, [chore]) is not none {
       planned.push(chore)
     }
   }
@@ -61,49 +66,63 @@ pub fn ideas_of(life: Life) -> List<Chore> {
   planned[given..]
 }
 
-// Habits leave alone whatever has a line, whether or not the line is planned this year.
-fn would_add(life: Life, planned: [Chore], chores: [Chore]) -> Bool {
-  keeper = life.keeper()
-  life.can_do(planned + chores)
-    and chores.all(
-      chore => would_think_of(keeper, chore, life.date()) and not life.has_line_for(chore)
-    )
+// The garden as some chores would leave it, and what she'd eat in it this year.
+data Prospect { garden: Garden, meals: Meals }
+
+fn prospect_of(life: Life, take garden: Garden) -> Prospect {
+  Prospect { meals: life.meals_in(garden), garden }
 }
 
-// Whether she'd still have a meal, after these chores, in every season whose card shows one.
-fn keeps_her_meals(life: Life, chores: [Chore]) -> Bool {
-  cards = life.outlook().meals
-  meals = life.meals_in(life.inherited_garden().after(chores))
+// What would come of adding an idea to what's planned so far, or none if the keeper may not have
+// it. The inherited garden and the cards' meals are passed in, since they're slow to work out.
+fn consider(
+  life: Life,
+  inherited: Garden,
+  cards: Meals,
+  planned: [Chore],
+  idea: [Chore],
+) -> Prospect? {
+  // It has to fit the year, and the keeper's character.
+  if not life.can_do(planned + idea) { return none }
+  if not idea.all(chore => would_think_of(life.keeper(), chore, life.date())) { return none }
+
+  // It has to leave alone whatever has a line, whether or not the line is planned this year.
+  if idea.any(chore => life.has_line_for(chore)) { return none }
+
+  // It has to leave her a meal in every season whose card shows one.
+  prospect = prospect_of(life, inherited.after(planned + idea))
+  if has_every_meal_of(prospect.meals, cards) { prospect } else { none }
+}
+
+fn has_every_meal_of(meals: Meals, cards: Meals) -> Bool {
   Season.all.all(season => cards.during(season) is none or meals.during(season) is not none)
 }
 
-// The chores that would do the most good for each afternoon, if any would do good.
-fn best_idea(life: Life, planned: [Chore]) -> List<Chore>? {
-  claim if result is some(chores) {
-    would_add(life, planned, chores) and keeps_her_meals(life, planned + chores)
-  }
+// The idea that would do the most good for each afternoon, if any would do good.
+fn best_idea(life: Life, inherited: Garden, cards: Meals, planned: [Chore]) -> List<Chore>? {
+  claim if result is some(idea) { consider(life, inherited, cards, planned, idea) is not none }
 
-  garden = life.inherited_garden().after(planned)
-  as_it_is = promise(life, garden)
+  as_it_is = promise(life, prospect_of(life, inherited.after(planned)))
   var best: List<Chore>? = none, best_gain = 0
-  for chores in ideas {
-    if not would_add(life, planned, chores) { continue }
-    gain = (promise(life, garden.after(chores)) - as_it_is) / cost_of(chores, life.keeper())
-    if gain > best_gain and keeps_her_meals(life, planned + chores) {
-      (best, best_gain) = (chores, gain)
-    }
+  for idea in ideas {
+    prospect = consider(life, inherited, cards, planned, idea) else continue
+    gain = (promise(life, prospect) - as_it_is) / cost_of(idea, life.keeper())
+    if gain > best_gain { (best, best_gain) = (idea, gain) }
   }
 
   best
 }
 
-// A keeper thinks of this year's band, and of the fair years that may follow it.
-fn promise(life: Life, garden: Garden) -> Int {
-  band = band_from(life.meals_in(garden), sleep_in(garden.shelter, life.weather().winter))
+// A keeper thinks of this year's band, and of the years that may follow it. Those count as the horn
+// that her meals would make in one more year, of fair weather and sound sleep.
+fn promise(life: Life, prospect: Prospect) -> Int {
+  band = band_from(prospect.meals, sleep_in(prospect.garden.shelter, life.weather().winter))
   fair_days = Season.all.map(season => Day { season, sky: :fair, age: life.age() })
-  band.total() + 4 * fair_days.sum(day => garden.meal(day)?.goodness else 0)
+  fair_food = fair_days.sum(day => prospect.garden.meal(day)?.goodness else 0)
+  band.total() + Sleep.soundly.quarters_kept * fair_food
 }
 
+// Of two ideas that are as good, a keeper has the earlier.
 const ideas: List<List<Chore>> = list_ideas()
 
 fn list_ideas() -> List<List<Chore>> {
@@ -111,6 +130,10 @@ fn list_ideas() -> List<List<Chore>> {
   for shelter in Shelter.all { found.push([:move_to(shelter)]) }
   for plant in Plant.all {
     for bed in Bed.all { found.push([:plant(bed, plant)]) }
+
+    // A crossing feeds her only with a crop beyond it, so each is paired with the bed that it leads
+    // to. The plank is left out, since both of its ends lie beyond other crossings, and by itself
+    // it opens no bed. It's built only with spare time.
     found.push([:build(:ramp), :plant(:rockery, plant)])
     found.push([:build(:footbridge), :plant(:pondside, plant)])
     found.push([:build(:tunnel), :plant(:orchard, plant)])
