@@ -65,63 +65,85 @@ fn fingerprint(life: Life) -> Int {
   sum
 }
 
-// A century by habit, but for the three years that follow the diary, which get the chores that they
-// had before they did. So does the one year in which her keeper used to dig up a meal.
-fn century_as_before(
+// A century that was recorded before there were instructions. Its fingerprint pins what the keepers
+// think of in 96 of its years, and every band. The rules for the other four have changed since, so
+// those are given the chores that they had then.
+data Recording {
   seed: Int,
-  dug_up: (Int, List<Chore>),
-  in_1968: List<Chore> = [],
-  in_2023: List<Chore> = [],
   is_meddled_with: Bool = false,
-) -> Life {
-  var life = Life("Tansy", seed)
-  for age in 0..100 {
-    if is_meddled_with and age % 3 == 0 {
-      _ = life.add_chore(:plant(Bed.all[age % 5], Plant.all[age % 4]))
-    }
-
-    if is_meddled_with and age % 7 == 0 { _ = life.add_chore(:build(Crossing.all[age % 4])) }
-    if life.date() == 1968 { life = helpers.with_old_plan(life, in_1968) }
-    if life.date() == 2023 { life = helpers.with_old_plan(life, in_2023) }
-    if life.date() == dug_up.0 {
-      (cards, meals) = (life.outlook().meals, life.outlook(ideas: dug_up.1).meals)
-      expect cards.autumn is not none and meals.autumn is none
-      life = helpers.with_old_plan(life, dug_up.1)
-    }
-
-    is_as_planned = life.date() is 1968 | 2001 | 2023 or life.date() == dug_up.0
-    if is_as_planned { life.live_year() } else { live_by_habit(edit life) }
-  }
-
-  life
+  given_years: List<(Int, List<Chore>)>,
+  fingerprint: Int,
 }
 
-// These figures were taken before there were instructions.
-test "with no lines, keepers do what they always did in the other years, and those lives still open" {
-  set_time_limit(120s)
-  lives = [
-    century_as_before(
-      1,
+const recordings: List<Recording> = [
+  Recording {
+    seed: 1,
+    given_years: [
       (1928, [:move_to(:cellar), :plant(:rockery, :sedum), :plant(:doorstep, :violets)]),
-      in_1968: [:plant(:pondside, :strawberries)],
-      in_2023: [:build(:ramp), :plant(:rockery, :sedum)],
-    ),
-    century_as_before(
-      2,
+      (1968, [:plant(:pondside, :strawberries)]),
+      (2001, []),
+      (2023, [:build(:ramp), :plant(:rockery, :sedum)]),
+    ],
+    fingerprint: 867908282,
+  },
+  Recording {
+    seed: 2,
+    given_years: [
       (1928, [:move_to(:shed), :plant(:rockery, :sedum), :plant(:doorstep, :violets)]),
-      in_2023: [:build(:plank)],
-    ),
-    century_as_before(
-      7,
+      (1968, []),
+      (2001, []),
+      (2023, [:build(:plank)]),
+    ],
+    fingerprint: 183201947,
+  },
+  Recording {
+    seed: 7,
+    is_meddled_with: true,
+    given_years: [
+      (1968, []),
+      (2001, []),
       (2012, [:plant(:sundial, :violets)]),
-      in_2023: [
-        :plant(:sundial, :violets), :plant(:rockery, :strawberries), :plant(:meadow, :violets),
-      ],
-      is_meddled_with: true,
-    ),
-  ]
-  expect lives.map(fingerprint) == [867908282, 183201947, 552698503]
-  for life in lives { expect json.try_decode<Life>(json.encode(life)) == life }
+      (
+        2023,
+        [:plant(:sundial, :violets), :plant(:rockery, :strawberries), :plant(:meadow, :violets)],
+      ),
+    ],
+    fingerprint: 552698503,
+  },
+]
+
+// Plans some chores of your own, for the keepers to work round.
+fn meddle_with(edit life: Life) {
+  age = life.age()
+  if age % 3 == 0 {
+    _ = life.add_chore(:plant(Bed.all[age % 5], Plant.all[age % 4]))
+  }
+
+  if age % 7 == 0 { _ = life.add_chore(:build(Crossing.all[age % 4])) }
+}
+
+fn digs_up_autumn(life: Life, chores: [Chore]) -> Bool {
+  life.outlook().meals.autumn is not none and life.outlook(ideas: chores).meals.autumn is none
+}
+
+test "with no lines, keepers live three centuries as they were recorded, and those lives open" {
+  set_time_limit(120s)
+  recording = recordings[each(0..recordings.size)]
+  var life = Life("Tansy", recording.seed)
+  while not life.is_complete() {
+    if recording.is_meddled_with { meddle_with(edit life) }
+    if recording.given_years.first_where(it => it.0 == life.date()) is some((date, chores)) {
+      // A year is given only if it now follows the diary, or if its keeper used to dig up a meal.
+      expect date is 1968 | 2001 | 2023 or digs_up_autumn(life, chores)
+      life = helpers.with_old_plan(life, chores)
+      life.live_year()
+    } else {
+      live_by_habit(edit life)
+    }
+  }
+
+  expect fingerprint(life) == recording.fingerprint
+  expect json.try_decode<Life>(json.encode(life)) == life
 }
 
 test "habits leave alone whatever has a line, even one that's skipped, cut off or not due" (
