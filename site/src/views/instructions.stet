@@ -3,28 +3,20 @@ import icons { Icon }
 import extra/sortable { Sortable }
 import widgets/dialog
 import ../keeping
-import ../passing
 import ../rules/life { Life }
 import ../rules/lines { Line }
 import ../rules/orders { orders_for }
 import ../rules/paths { Crossing }
 import ../rules/plants { Bed, Plant }
 import ../story/telling { name_line, tell_verdict }
+import ./interruptions { Opener }
 
 pub view Instructions(life: Life) {
   var is_open = false
 
-  // No year can be taken back, so none may pass while the garden is hidden.
-  tested claim if @is_open { not passing.is_busy }
-
-  fn open() {
-    if passing.is_busy { passing.take_over() }
-    @is_open = true
-  }
-
-  <button class="opener small" on.click={open()}>
+  <Opener class="opener small" is_open={edit @is_open}>
     <Icon name={icons.list_ordered}/>"Instructions"
-  </button>
+  </Opener>
   if @is_open {
     <dialog.Dialog
       class="instructions"

@@ -1,17 +1,15 @@
 // The offer of a tortoise whom another version of the page couldn't read, and set aside.
-import widgets/dialog
 import ../keeping
-import ../passing
 import ../rules/life { Life }
+import ./interruptions { agrees_to_part_with }
 
 pub view Offer(offered: Life) {
   action take_back(named: Life, present: Life?) {
     skip if running
 
     if present is some(leaving) {
-      if await agrees_to_part_with(leaving, "{named.name} will take her place.") {
-        keeping.take_back(named, leaving.seed)
-      }
+      detail = tell_loss(leaving, "{named.name} will take her place.")
+      if await agrees_to_part_with(leaving.name, detail) { keeping.take_back(named, leaving.seed) }
     } else {
       keeping.take_back(named, none)
     }
@@ -20,9 +18,8 @@ pub view Offer(offered: Life) {
   action say_goodbye(named: Life) {
     skip if running
 
-    if await agrees_to_part_with(named, "she won't be offered again.") {
-      keeping.part_with_offered(named)
-    }
+    detail = tell_loss(named, "she won't be offered again.")
+    if await agrees_to_part_with(named.name, detail) { keeping.part_with_offered(named) }
   }
 
   <section class="offer" aria-label="A tortoise who was set aside">
@@ -35,13 +32,6 @@ pub view Offer(offered: Life) {
 fn rings_of(life: Life) -> Text { life.age().with_noun("ring", "rings") }
 
 // Both may have one name, so the question gives her rings too.
-fn agrees_to_part_with(life: Life, outcome: Str) -> Bool {
-  passing.take_over()
-  await dialog.confirm(
-    "Part with {life.name}?",
-    detail: "Her shell of {rings_of(life)} will be forgotten, and {outcome}",
-    accept: "Say goodbye",
-    decline: "Keep her",
-    is_destructive: true,
-  )
+fn tell_loss(life: Life, outcome: Str) -> Text {
+  "Her shell of {rings_of(life)} will be forgotten, and {outcome}"
 }
