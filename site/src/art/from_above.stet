@@ -3,12 +3,13 @@ import ../rules/growth { Growth }
 import ../rules/life { ring_sizes }
 import ../rules/plates { Site }
 import ../rules/year { Year }
+import ../shapes/dome { Terrace }
 import ../shapes/points { closed_path }
 import ../shapes/shell { Extent, extent, heart_of, outline, plate_sites }
-import ../shapes/tints { Coloring, Tint, is_lean, ring_tints }
+import ../shapes/tints { Coloring, Tint, lean_rings, ring_tints }
+import ./horn { Rings }
 
-// Ring 0 is the hatchling's plate, and ring n is the band from the nth year. A finger points at
-// none, since it may have come down to drag.
+// Ring 0 is the hatchling's plate, and ring n is the band from the nth year.
 pub view FromAbove(
   years: List<Year>,
   coloring: Coloring,
@@ -18,7 +19,7 @@ pub view FromAbove(
 ) {
   live sizes = ring_sizes(years)
   live tints = ring_tints(years, coloring)
-  live lean = List.filled_by(@sizes.size, ring => is_lean(years, ring))
+  live lean = lean_rings(years)
   live shell = extent(@sizes[@sizes.size - 1])
 
   // The frame grows more slowly than the tortoise, so that it's seen to grow but never too small.
@@ -54,7 +55,6 @@ pub view FromAbove(
   </svg>
 }
 
-// Each year's outline is painted over the next one's, which leaves just that year's band showing.
 view Plate(
   site: Site,
   sizes: List<Growth>,
@@ -65,21 +65,19 @@ view Plate(
   on.press: Int,
 ) {
   live paths = sizes.map(size => closed_path(outline(size, site)))
+  live terraces =
+    List.filled_by(@paths.size, ring => Terrace { ring, path: @paths[ring] }).reversed()
   live heart = heart_of(sizes[sizes.size - 1], site)
 
   <g class="plate" transform="translate({@heart.x} {@heart.y})">
-    for ring in reverse 0..@paths.size {
-      tint = tints[ring]
-      <path
-        class="ring"
-        class.lean={lean[ring]}
-        data-ring={ring}
-        d={@paths[ring]}
-        fill="hsl({tint.hue} {tint.saturation}% {tint.lightness}%)"
-        on.pointerenter={if not event.touch { on.point(ring) }}
-        on.pointerdown={on.press(ring)}
-      />
-    }
+    <Rings
+      terraces={@terraces}
+      tints={tints}
+      lean={lean}
+      lit={none}
+      on.point={on.point(value)}
+      on.press={on.press(value)}
+    />
     <path class="seam" d={@paths[@paths.size - 1]} fill="url(#plate-shine)"/>
     if marked is some(ring) and ring < @paths.size {
       <path class="marked" d={@paths[max(ring - 1, 0)..=ring].join("")}/>

@@ -3,7 +3,8 @@ import ../rules/life { ring_sizes }
 import ../rules/year { Year }
 import ../shapes/dome { terraces }
 import ../shapes/shell { extent }
-import ../shapes/tints { Coloring, is_lean, ring_tints }
+import ../shapes/tints { Coloring, lean_rings, ring_tints }
+import ./horn { Rings }
 
 pub view FromSide(
   years: List<Year>,
@@ -53,6 +54,7 @@ view Profile(
   live shell = extent(ring_sizes(years)[years.size])
   live plates = terraces(years, stride)
   live tints = ring_tints(years, coloring)
+  live lean = lean_rings(years)
 
   <ellipse cx="8" cy="31" rx="112" ry="12" fill="#0003"/>
   <Limbs/>
@@ -62,19 +64,14 @@ view Profile(
   >
     for i, plate in @plates key i {
       <g class="peak">
-        for terrace in plate key terrace.ring {
-          tint = @tints[terrace.ring]
-          <path
-            class="ring"
-            class.lean={is_lean(years, terrace.ring)}
-            class.lit={marked == terrace.ring}
-            data-ring={terrace.ring}
-            d={terrace.path}
-            fill="hsl({tint.hue} {tint.saturation}% {tint.lightness}%)"
-            on.pointerenter={if not event.touch { on.point(terrace.ring) }}
-            on.pointerdown={on.press(terrace.ring)}
-          />
-        }
+        <Rings
+          terraces={plate}
+          tints={@tints}
+          lean={@lean}
+          lit={marked}
+          on.point={on.point(value)}
+          on.press={on.press(value)}
+        />
       </g>
     }
   </g>

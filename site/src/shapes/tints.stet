@@ -51,7 +51,8 @@ pub fn ring_tints(years: [Year], coloring: Coloring) -> List<Tint> {
   [hatchling_tint] + years.map(year => tint_of(year, coloring))
 }
 
-// Dark lines would be lost on the horn of a lean year, so it's drawn with pale ones.
-pub fn is_lean(years: [Year], ring: Int) -> Bool {
-  years.get(ring - 1) is some(year) and year.band.total() < 48
+// Whether each of those rings is a lean year's. Dark lines would be lost on such horn, so it's
+// drawn with pale ones.
+pub fn lean_rings(years: [Year]) -> List<Bool> {
+  [false] + years.map(year => year.band.total() < 48)
 }

@@ -1,8 +1,9 @@
 import icons { Icon }
+import ../art/horn { HornSpan }
 import ../rules/keepers { Keeper }
 import ../rules/year { Year }
 import ../shapes/strip { heart_width, horn_from, ring_at, ring_widths, start_of, strip_width }
-import ../shapes/tints { Coloring, hue_of, is_lean, ring_tints }
+import ../shapes/tints { Coloring, hue_of, lean_rings, ring_tints }
 
 // A browser lets a finger stray by up to 15 pixels before it decides whether to scroll.
 const slack = 16.0
@@ -77,17 +78,17 @@ pub view RingStrip(years: List<Year>, coloring: Coloring, ring: Int, on.touch: I
 
 view Slice(years: List<Year>, coloring: Coloring, ring: Int) {
   live tints = ring_tints(years, coloring)
+  live lean = lean_rings(years)
   live percent_each = 100.0 / F64(strip_width(years))
 
   <div class="bands">
     for i, width in ring_widths(years) key i {
-      tint = @tints[i]
-      <span
-        class.lean={is_lean(years, i)}
+      <HornSpan
+        tint={@tints[i]}
+        class.lean={@lean[i]}
         class.current={i == ring}
         style.width="{F64(width) * @percent_each}%"
-        style.background-color="hsl({tint.hue} {tint.saturation}% {tint.lightness}%)"
-      ></span>
+      />
     }
   </div>
   <div class="reigns">

@@ -1,4 +1,5 @@
 // The left-hand page, where one year is planned and lived.
+import ../art/horn { HornSpan }
 import ../art/portraits { Cameo }
 import ../keeping
 import ../passing
@@ -62,14 +63,12 @@ pub view Visit(life: Life) {
 }
 
 view ComingBand(outlook: Year) {
-  live tint = tint_of(outlook, :horn)
-
   <p class="promise" role="status">
-    <span
+    <HornSpan
+      tint={tint_of(outlook, :horn)}
       class="swatch"
       style.width="{outlook.band.total() / 3}px"
-      style.background-color="hsl({@tint.hue} {@tint.saturation}% {@tint.lightness}%)"
-    ></span>
+    />
     {tell_band(outlook)}
   </p>
 }
