@@ -34,7 +34,3 @@ claim every winter: Winter {
     (sleep_in(shelter, winter) == :soundly) == (shelter == shelter_for(winter))
   }
 }
-
-claim every winter: Winter {
-  any shelter: Shelter { sleep_in(shelter, winter) == :soundly }
-}

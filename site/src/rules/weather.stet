@@ -4,11 +4,7 @@ import random
 pub const first_year = 1927
 
 // The tortoise is awake for these, and sleeps through the winter.
-pub table Season | label: Str {
-  spring         | "Spring"
-  summer         | "Summer"
-  autumn         | "Autumn"
-}
+pub type Season = spring | summer | autumn
 
 pub type Sky = fair | dry | wet | cold
 pub type Winter = mild | wet | hard

@@ -5,10 +5,7 @@ import ../rules/year { Year }
 
 pub data Tint { hue: Int, saturation: Int, lightness: Int }
 
-pub table Coloring | label: Str {
-  horn             | "Horn"
-  keepers          | "Keepers"
-}
+pub type Coloring = horn | keepers
 
 const hatchling_tint = Tint { hue: 36, saturation: 58, lightness: 66 }
 

@@ -6,12 +6,12 @@ import ../rules/weather { Season }
 import ../rules/year { Year }
 import ../shapes/shell { band_width }
 
-fn meals_in(years: [Year]) -> List<Meal> {
+fn meals_eaten(years: [Year]) -> List<Meal> {
   years.flat_map(year => Season.all.filter_map(season => year.meals.during(season)))
 }
 
 pub fn favorite_food(years: [Year]) -> Plant? {
-  meals = meals_in(years)
+  meals = meals_eaten(years)
   if meals.is_empty() { return none }
   Plant.all.max_by(plant => meals.count(meal => meal.plant == plant))
 }
@@ -30,6 +30,6 @@ pub fn tell_legacy(keeper: Keeper, years: [Year]) -> Text {
 
 pub fn tell_lifetime(years: [Year]) -> Text {
   sound_winters = years.count(year => year.sleep() == :soundly)
-  "She found a meal in {meals_in(years).size} seasons out of {years.size * Season.all.size}, "
+  "She found a meal in {meals_eaten(years).size} seasons out of {years.size * Season.all.size}, "
     + "and slept soundly through {sound_winters.with_noun("winter", "winters")}."
 }
