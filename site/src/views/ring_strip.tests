@@ -49,8 +49,11 @@ test "a swipe up from the strip only scrolls, and a tap or a drag along it choos
 }
 
 // Each is the points that a finger passes through, measured from where it came down. A thumb may
-// roll sideways before it sets off, or curve away afterward.
+// roll sideways before it sets off, or curve away afterward. The strip begins at the foot of the
+// window, and how far a swipe scrolls varies, so two go up first to leave room for those that go
+// down.
 const swipes: List<List<(F64, F64)>> = [
+  [(25.0, -70.0)],
   [(0.0, -70.0)],
   [(0.0, 70.0)],
   [(-25.0, -70.0)],
